@@ -1,0 +1,36 @@
+// The tables.
+import server/db
+import server/idempotency_sql
+
+pub type Migrations {}
+
+// At startup the server runs any of these that it hasn't run before. To change a table, add a step
+// at the end, and never edit one that has run.
+pub Migrations is db.Schema {
+  steps = [
+    // This keeps the server from starting on another app's database.
+    db.app_id("db356cd8d3c2b7eb"),
+    idempotency_sql.create_table,
+    db.step(
+      "create_account",
+      """
+        create table account (
+          id bigserial primary key,
+          name text not null,
+          role text not null,
+          token_hash bytea unique);
+        insert into account (name, role) values ('admin', 'staff')
+        """,
+    ),
+    db.step(
+      "create_pool",
+      """
+        create table pool (
+          id bigserial primary key,
+          manager_id bigint not null references account,
+          name text not null,
+          unique (manager_id, id))
+        """,
+    ),
+  ]
+}

@@ -1,0 +1,10 @@
+// The names that people give to pools and parties.
+import unicode
+
+pub type Name = Text where is_name(it), "must be one line of 1 to 100 characters"
+
+fn is_name(text: Str) -> Bool {
+  text.char_count() <= 100
+    and not unicode.trim(text).is_empty()
+    and not text.char_list().any(char => char is '\u{0}'..='\u{1f}')
+}
