@@ -58,8 +58,24 @@ pub Pools is row_ids.Table {
   fn column() -> row_ids.Column { Pools.whole().ids_in("id") }
 }
 
+pub type Parties {}
+
+Parties is tables.OfMember {
+  name = "party"
+  member_column = "manager_id"
+}
+
+pub Parties is row_ids.Table {
+  Key = Int
+  fn column() -> row_ids.Column { Parties.whole().ids_in("id") }
+}
+
 pub fn accounts_for_staff(staff: Staff<Text>) -> sql.Writable<Accounts, sql.Everyone> {
   Accounts.whole().for_staff(staff)
 }
 
+pub fn pools(manager: auth.Owner) -> sql.Rows<Pools> { Pools.readable(manager) }
 pub fn writable_pools(manager: auth.Owner) -> sql.Writable<Pools> { Pools.writable(manager) }
+
+pub fn parties(manager: auth.Owner) -> sql.Rows<Parties> { Parties.readable(manager) }
+pub fn writable_parties(manager: auth.Owner) -> sql.Writable<Parties> { Parties.writable(manager) }

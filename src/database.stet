@@ -1,5 +1,7 @@
 // The tables.
 import server/db
+import server/db_group
+import server/db_rules
 import server/idempotency_sql
 
 pub type Migrations {}
@@ -31,6 +33,30 @@ pub Migrations is db.Schema {
           name text not null,
           unique (manager_id, id))
         """,
+    ),
+    db_group.create_table,
+    db.step(
+      "create_party",
+      """
+        alter table pool add revision bigint not null default 0;
+        create table party (
+          id bigserial primary key,
+          manager_id bigint not null,
+          pool_id bigint not null,
+          name text not null,
+          balance bigint not null,
+          stock bigint check (stock >= 0),
+          counted_at timestamptz,
+          check ((stock is null) = (counted_at is null)),
+          unique (manager_id, pool_id, id),
+          foreign key (manager_id, pool_id) references pool (manager_id, id));
+        create index party_by_pool on party (pool_id)
+        """,
+    ),
+    db_rules.always(
+      "balances_sum_to_zero",
+      "pool",
+      "0 = (select coalesce(sum(balance), 0) from party where pool_id = pool.id)",
     ),
   ]
 }

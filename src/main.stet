@@ -15,11 +15,13 @@ import server/http
 import ./access { Role }
 import ./accounts
 import ./database
+import ./parties
 import ./pools
 
 fn add_routes(edit router: http.Router<Text>) {
   accounts.add_routes(edit router)
   pools.add_routes(edit router)
+  parties.add_routes(edit router)
   router.health("/healthz", () => true)
 }
 
@@ -38,9 +40,9 @@ fn main() {
   // Check the settings first, since a migration can't be undone.
   http_config.validate(host)
 
-  // Transactions behave as if they ran one at a time, across all copies of the server. So what a
-  // handler has checked is still true when it commits.
-  var opened = db.open_from_settings(db.all_serializable())
+  // Every change to a pool takes that pool's lock, so serializable transactions would only add
+  // retries.
+  var opened = db.open_from_settings(db.all_read_committed())
   opened.migrate<database.Migrations>()
 
   // Up to four cores serve requests. They share what's created above, and the database's

@@ -1,18 +1,30 @@
 // The routes for pools.
+import error
 import json { Json }
 import sql { Row }
-import server/db { Tx }
+import server/auth
+import server/db { Page, Tx }
 import server/http { Created, SignedIn }
+import server/owned
 import server/row
 import server/row_ids { Id }
 import server/verbs { Verbs }
 import ./access { Pools }
 import ./names { Name }
 
-pub fn add_routes(edit router: http.Router<Text>) { router.change("POST /pools", add_pool) }
+pub fn add_routes(edit router: http.Router<Text>) {
+  router.change("POST /pools", add_pool)
+  router.read("GET /pools", list_pools)
+}
+
+pub data PoolView is Json, Row { id: Id<Pools>, name: Text, revision: Int }
+
+// Someone else's pool gets 404, as if it didn't exist.
+pub fn find(edit tx: Tx, manager: auth.Owner, pool_id: Int) -> PoolView {
+  error.found(tx.find<PoolView>(access.pools(manager), pool_id))
+}
 
 data NewPool is Json { name: Name }
-data PoolView is Json, Row { id: Id<Pools>, name: Text }
 
 fn add_pool(manager: SignedIn<Text>, edit tx: Tx, new: NewPool) -> Created<PoolView> {
   Created(
@@ -22,4 +34,8 @@ fn add_pool(manager: SignedIn<Text>, edit tx: Tx, new: NewPool) -> Created<PoolV
       )
     )
   )
+}
+
+fn list_pools(manager: SignedIn<Text>, paging: owned.Wanted<100>) -> Page<PoolView> {
+  db.page<PoolView>(access.pools(manager.owner()), "id", paging.page())
 }

@@ -1,0 +1,42 @@
+// Saves changes to a ledger. Each one locks its pool, so a pool's changes take turns.
+import error
+import server/auth
+import server/db { Tx }
+import server/db_group
+import server/row
+import ./access
+import ./ledger { Ledger }
+
+fn ledger_tables(edit stored: Ledger, edit tables: db_group.Tables) {
+  tables.required_row("pool (manager_id, id)", edit stored.pool)
+  tables.rows("party (manager_id, pool_id, id)", edit stored.parties)
+}
+
+fn ledger_key(manager: auth.Owner, pool_id: Int) -> db_group.Key {
+  db_group.owned_tables(access.writable_pools(manager))
+    .with_table(access.writable_parties(manager))
+    .key(["{pool_id}"])
+}
+
+// Returns the ledger as it's now stored. Fails with 404 unless the pool is the manager's.
+pub fn update(
+  edit tx: Tx,
+  manager: auth.Owner,
+  pool_id: Int,
+  change: pure fn(edit Ledger) fails error.Error,
+) -> Ledger {
+  key = ledger_key(manager, pool_id)
+  (_, saved) = db_group.update(
+    edit tx,
+    key,
+    Ledger {},
+    ledger_tables,
+    Ledger.sums_to_zero,
+    stored => { stored.revise(change) },
+  )
+
+  saved
+}
+
+// The database's clock, which all copies of the server share.
+pub fn now(edit tx: Tx) -> Moment { row.required(tx.one<Moment>("select now()")) }

@@ -1,0 +1,80 @@
+// The routes for a pool's depots and carriers.
+import error
+import json { Json }
+import maps
+import sql { Row }
+import server/auth
+import server/db { Tx }
+import server/http { Created, SignedIn }
+import server/row_ids { Id }
+import server/verbs { Verbs }
+import ./access { Parties }
+import ./ledger { Kind, Party, Stock }
+import ./ledger_store
+import ./names { Name }
+import ./pools
+
+pub fn add_routes(edit router: http.Router<Text>) {
+  router.change("POST /pools/:pool_id/parties", add_party)
+  router.query("GET /pools/:pool_id/parties", list_parties)
+}
+
+pub data StoredParty is Row { id: Int, party: Party }
+
+pub fn in_pool(edit tx: Tx, manager: auth.Owner, pool_id: Int) -> List<StoredParty> {
+  tx.all<StoredParty>(
+    "select * from {access.parties(manager)} where pool_id = {pool_id} order by id"
+  )
+}
+
+data PartyView is Json {
+  id: Id<Parties>,
+  name: Text,
+  kind: Kind,
+  balance: Int,
+  stock: Stock?,
+  counted_at: Moment?,
+}
+
+fn view(id: Int, party: Party) -> PartyView {
+  PartyView {
+    id: Id<Parties>(id),
+    name: party.name,
+    kind: party.kind(),
+    balance: party.balance,
+    stock: party.stock,
+    counted_at: party.counted_at,
+  }
+}
+
+data NewParty is Json { name: Name, kind: Kind, stock: Stock? = none }
+
+fn add_party(
+  manager: SignedIn<Text>,
+  edit tx: Tx,
+  pool_id: Int,
+  new: NewParty,
+) -> Created<PartyView> {
+  error.check(
+    (new.kind == :depot) == (new.stock is not none),
+    "a depot needs a stock, and a carrier has none",
+  )
+
+  now = ledger_store.now(edit tx)
+  saved = ledger_store.update(edit tx, manager.owner(), pool_id, stored => {
+    stored.add_party(new.name, new.stock, now)
+  })
+
+  id = maps.last_key(saved.parties)
+  Created(view(id, saved.parties[id]))
+}
+
+data PartyList is Json { items: List<PartyView> }
+
+// This has no pages, so that the balances are all from one moment and sum to zero.
+fn list_parties(manager: SignedIn<Text>, edit tx: Tx, pool_id: Int) -> PartyList {
+  _ = pools.find(edit tx, manager.owner(), pool_id)
+  PartyList {
+    items: in_pool(edit tx, manager.owner(), pool_id).map(row => view(row.id, row.party)),
+  }
+}
