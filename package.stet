@@ -7,5 +7,5 @@ limits src/main.stet
 
   // One file says which rows a statement can reach. Plain SQL can reach any (stet doc POSTGRES).
   only src/access may use server/tables
-  only src/ledger_store may use src/access.writable_parties
+  only src/ledger_store may use src/access.writable_parties, src/access.writable_transfers
   nobody may use db.unchecked

@@ -70,6 +70,13 @@ pub Parties is row_ids.Table {
   fn column() -> row_ids.Column { Parties.whole().ids_in("id") }
 }
 
+pub type Transfers {}
+
+Transfers is tables.OfMember {
+  name = "transfer"
+  member_column = "manager_id"
+}
+
 pub fn accounts_for_staff(staff: Staff<Text>) -> sql.Writable<Accounts, sql.Everyone> {
   Accounts.whole().for_staff(staff)
 }
@@ -79,3 +86,9 @@ pub fn writable_pools(manager: auth.Owner) -> sql.Writable<Pools> { Pools.writab
 
 pub fn parties(manager: auth.Owner) -> sql.Rows<Parties> { Parties.readable(manager) }
 pub fn writable_parties(manager: auth.Owner) -> sql.Writable<Parties> { Parties.writable(manager) }
+
+pub fn transfers(manager: auth.Owner) -> sql.Rows<Transfers> { Transfers.readable(manager) }
+
+pub fn writable_transfers(manager: auth.Owner) -> sql.Writable<Transfers> {
+  Transfers.writable(manager)
+}

@@ -58,5 +58,22 @@ pub Migrations is db.Schema {
       "pool",
       "0 = (select coalesce(sum(balance), 0) from party where pool_id = pool.id)",
     ),
+    db.step(
+      "create_transfer",
+      """
+        create table transfer (
+          id bigserial primary key,
+          manager_id bigint not null,
+          pool_id bigint not null,
+          from_id bigint not null,
+          to_id bigint not null check (to_id <> from_id),
+          pallets bigint not null check (pallets > 0),
+          exchanged_at timestamptz not null,
+          unique (manager_id, pool_id, id),
+          foreign key (manager_id, pool_id) references pool (manager_id, id),
+          foreign key (manager_id, pool_id, from_id) references party (manager_id, pool_id, id),
+          foreign key (manager_id, pool_id, to_id) references party (manager_id, pool_id, id))
+        """,
+    ),
   ]
 }

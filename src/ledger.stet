@@ -11,6 +11,7 @@ pub const max_pallets = 1_000_000_000
 // Each change loads all of a pool's parties, so there has to be a limit.
 pub const max_parties = 1_000
 
+pub type Pallets = Int where 1 <= it <= max_pallets
 pub type Stock = Int where 0 <= it <= max_pallets
 
 // Above zero, a party is owed that many pallets. Below zero, it owes them.
@@ -26,6 +27,10 @@ pub Party is Row
 pub fn Party.kind(self) -> Kind {
   if @stock is none { :carrier } else { :depot }
 }
+
+// One party handed pallets to another, who then owes that many more.
+pub data Transfer { from_id: Int, to_id: Int, pallets: Pallets, exchanged_at: Moment }
+pub Transfer is Row
 
 // The revision goes up with every change, so it tells whether a plan is still current.
 pub data Pool { revision: Int = 0 }
@@ -58,4 +63,66 @@ pub fn Ledger.add_party(edit self, name: Str, stock: Stock?, now: Moment) {
   }
 
   maps.add(edit @parties, Party { name, stock, counted_at: stock.map(_ => now) })
+}
+
+// Moves the balances of the transfer's two parties, and the stock of either that's a depot.
+pub fn Ledger.record(edit self, transfer: Transfer) {
+  claim every id: Int {
+    if succeeds {
+      @balance_of(id) == (old self).balance_of(id) + credit(transfer, id)
+    }
+  }
+
+  claim if not (old @parties).has(transfer.from_id) or not (old @parties).has(transfer.to_id) {
+    fails
+  }
+
+  error.check(
+    transfer.from_id != transfer.to_id,
+    "a transfer needs two different parties",
+    code: "same_party",
+  )
+  giver = @party(transfer.from_id).after_receiving(-transfer.pallets, transfer.exchanged_at)
+  taker = @party(transfer.to_id).after_receiving(transfer.pallets, transfer.exchanged_at)
+  @parties[transfer.from_id] = giver
+  @parties[transfer.to_id] = taker
+}
+
+spec fn Ledger.balance_of(self, id: Int) -> Int { @parties.get(id)?.balance else 0 }
+
+// What a transfer should add to the balance of the party with this id.
+spec fn credit(transfer: Transfer, id: Int) -> Int {
+  if id == transfer.from_id {
+    transfer.pallets
+  } else if id == transfer.to_id {
+    -transfer.pallets
+  } else {
+    0
+  }
+}
+
+// A transfer with an outsider would have only one side in the pool, and break its zero sum.
+fn Ledger.party(self, id: Int) -> Party {
+  @parties.get(id)
+    else fail error.new(422, "both parties have to be in the pool", code: "unknown_party")
+}
+
+// `pallets` is negative for the party that hands them over.
+fn Party.after_receiving(self, pallets: Balance, exchanged_at: Moment) -> Party {
+  var after = Party { ..copy self, balance: Balance.of(@balance - pallets) else fail too_many() }
+
+  // An exchange from before the yard's last count is already in that count.
+  if @stock is some(stock) and @counted_at is some(counted_at) and exchanged_at >= counted_at {
+    if stock + pallets < 0 {
+      fail error.conflict("the depot doesn't hold that many pallets", code: "not_enough_stock")
+    }
+
+    after.stock = Stock.of(stock + pallets) else fail too_many()
+  }
+
+  after
+}
+
+fn too_many() -> error.Error {
+  error.conflict("a balance or a stock would pass a billion pallets", code: "too_many_pallets")
 }

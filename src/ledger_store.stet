@@ -5,7 +5,7 @@ import server/db { Tx }
 import server/db_group
 import server/row
 import ./access
-import ./ledger { Ledger }
+import ./ledger { Ledger, Transfer }
 
 fn ledger_tables(edit stored: Ledger, edit tables: db_group.Tables) {
   tables.required_row("pool (manager_id, id)", edit stored.pool)
@@ -36,6 +36,37 @@ pub fn update(
   )
 
   saved
+}
+
+// A pool's transfers pile up, so a change loads only the new one, under the pool's lock.
+data Posting { ledger: Ledger = Ledger {}, transfer: Transfer? = none }
+
+fn transfer_tables(edit transfer: Transfer?, edit tables: db_group.Tables) {
+  tables.lock_by(["manager_id", "pool_id"])
+  tables.row("transfer (manager_id, pool_id, id)", edit transfer)
+}
+
+// Saves a transfer together with the balances that it moves, and returns its id.
+pub fn record(edit tx: Tx, manager: auth.Owner, pool_id: Int, transfer: Transfer) -> Int {
+  id = db_group.next_id(edit tx, "transfer (id)")
+  pool_key = ledger_key(manager, pool_id)
+  transfer_key =
+    db_group.owned_tables(access.writable_transfers(manager)).key(["{pool_id}", "{id}"])
+
+  _ = db_group.update_several(
+    edit tx,
+    Posting {},
+    (posting, groups) => {
+      groups.add(pool_key, edit posting.ledger, ledger_tables, Ledger.sums_to_zero)
+      groups.add(transfer_key, edit posting.transfer, transfer_tables, _ => true)
+    },
+    posting => {
+      posting.ledger.revise(stored => stored.record(transfer))
+      posting.transfer = transfer
+    },
+  )
+
+  id
 }
 
 // The database's clock, which all copies of the server share.

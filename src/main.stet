@@ -2,6 +2,8 @@
 // of copies can share the database.
 //
 // What must never happen, and what stops it:
+// - A pool's balances don't sum to zero. `Ledger.revise` claims that every change keeps the sum,
+//   and the database checks it at each commit.
 // - A manager sees or changes another's pool. A statement can only name a table through
 //   access.stet, which limits it to one manager's rows.
 
@@ -15,13 +17,24 @@ import server/http
 import ./access { Role }
 import ./accounts
 import ./database
+import ./ledger_store
 import ./parties
 import ./pools
+import ./transfers
+
+// Only these functions write to the database, so each change to a ledger goes through its rules.
+claim never uses Db.write except [
+  accounts.add_routes,
+  pools.add_pool,
+  ledger_store.update,
+  ledger_store.record,
+]
 
 fn add_routes(edit router: http.Router<Text>) {
   accounts.add_routes(edit router)
   pools.add_routes(edit router)
   parties.add_routes(edit router)
+  transfers.add_routes(edit router)
   router.health("/healthz", () => true)
 }
 

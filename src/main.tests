@@ -50,6 +50,22 @@ fn TestPool.add_carrier(self, name: Str) -> Int {
   @post("parties", json.object().put("name", name).put("kind", "carrier").finish()).int_at("id")
 }
 
+fn TestPool.transfer(self, from_id: Int, to_id: Int, pallets: Int, at: Str? = none) -> Reply {
+  var body = json.object().put("from_id", from_id).put("to_id", to_id).put("pallets", pallets)
+  if at is some(exchanged_at) { body = body.put("exchanged_at", exchanged_at) }
+  @post("transfers", body.finish())
+}
+
+fn TestPool.balances(self) -> List<Int> {
+  listed = @get("parties")
+  List.filled_by(listed.int_at("items.size"), i => listed.int_at("items.{i}.balance"))
+}
+
+fn TestPool.stock(self, position: Int) -> Int { @get("parties").int_at("items.{position}.stock") }
+
+// The clock starts on 2027-03-01, so this is before any yard's count.
+const last_month: Str = "2027-02-10T08:00:00Z"
+
 test "only staff hand out tokens, and a new token ends the last one" {
   with_server(() => {
     ann = add_manager("ann")
@@ -106,5 +122,84 @@ test "when one name is added to a pool twice at once, only one is kept" {
     statuses = tasks.map_index(2, i => pool.post("parties", bodies[i]).status())
     expect statuses.sorted() == [201, 409]
     expect add_pool(pool.manager, "South").post("parties", bodies[0]).status() == 201
+  })
+}
+
+test "a transfer moves both balances, and a depot's stock unless it was before the count" {
+  with_server(() => {
+    pool = add_pool(add_manager("ann"))
+    (leeds, swift) = (pool.add_depot("Leeds", 40), pool.add_carrier("Swift"))
+    expect pool.transfer(leeds, swift, 40).status() == 201
+    expect pool.transfer(swift, leeds, 15).status() == 201
+    expect pool.balances() == [25, -25] and pool.stock(0) == 15
+
+    expect pool.transfer(leeds, swift, 100, last_month).status() == 201
+    expect pool.balances() == [125, -125] and pool.stock(0) == 15
+
+    first = pool.get("transfers?limit=2")
+    expect first.int_at("items.0.pallets") == 40 and first.int_at("items.1.from_id") == swift
+    rest = pool.get("transfers?after={first.text_at("next")}")
+    expect rest.int_at("items.size") == 1
+      and rest.text_at("items.0.exchanged_at").starts_with("2027-02-10T08:00:00")
+  })
+}
+
+test "a refused transfer changes nothing" {
+  with_server(() => {
+    pool = add_pool(add_manager("ann"))
+    (leeds, swift) = (pool.add_depot("Leeds", 40), pool.add_carrier("Swift"))
+    outsider = add_pool(pool.manager, "South").add_carrier("Other")
+
+    expect pool.transfer(leeds, outsider, 5).text_at("code") == "unknown_party"
+    expect pool.transfer(999, swift, 5).status() == 422
+    expect pool.transfer(swift, swift, 5).text_at("code") == "same_party"
+    expect pool.transfer(leeds, swift, 41).text_at("code") == "not_enough_stock"
+    expect pool.transfer(swift, leeds, 1_000_000_000).text_at("code") == "too_many_pallets"
+    expect pool.transfer(leeds, swift, 5, "2072-02-10T08:00:00Z").text_at("code") == "in_future"
+    for pallets in [0, -5, 1_000_000_001] {
+      expect pool.transfer(leeds, swift, pallets).status() == 400
+    }
+
+    expect TestPool { manager: add_manager("bo"), path: pool.path }.transfer(leeds, swift, 5)
+        .status()
+      == 404
+
+    expect pool.balances() == [0, 0] and pool.stock(0) == 40
+    expect pool.get("transfers").int_at("items.size") == 0
+  })
+}
+
+test "a transfer's time can be very old or very precise" {
+  with_server(() => {
+    pool = add_pool(add_manager("ann"))
+    (swift, rapid) = (pool.add_carrier("Swift"), pool.add_carrier("Rapid"))
+    for at in ["0000-01-01T00:00:00Z", "1969-12-31T23:59:59.123456789+14:00"] {
+      expect pool.transfer(swift, rapid, 1, at).status() == 201
+    }
+
+    expect pool.get("transfers").int_at("items.size") == 2
+  })
+}
+
+test "transfers at the same time are all counted, and can't overdraw a yard together" {
+  with_server(() => {
+    pool = add_pool(add_manager("ann"))
+    (leeds, swift) = (pool.add_depot("Leeds", 35), pool.add_carrier("Swift"))
+    statuses = tasks.map_index(5, _ => pool.transfer(leeds, swift, 10).status())
+    expect statuses.sorted() == [201, 201, 201, 409, 409]
+    expect pool.balances() == [30, -30] and pool.stock(0) == 5
+  })
+}
+
+test "whatever fails, a transfer that's retried under its key is recorded once" {
+  set_time_limit(5m)
+  with_server(() => {
+    pool = add_pool(add_manager("ann"))
+    (leeds, swift) = (pool.add_depot("Leeds", 40), pool.add_carrier("Swift"))
+    keyed = TestPool { manager: pool.manager.with_header("idempotency-key", "k"), path: pool.path }
+
+    _ = simulate(() => keyed.transfer(leeds, swift, 10))
+    expect keyed.transfer(leeds, swift, 10).status() == 201
+    expect pool.balances() == [10, -10] and pool.get("transfers").int_at("items.size") == 1
   })
 }

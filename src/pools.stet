@@ -26,7 +26,7 @@ pub fn find(edit tx: Tx, manager: auth.Owner, pool_id: Int) -> PoolView {
 
 data NewPool is Json { name: Name }
 
-fn add_pool(manager: SignedIn<Text>, edit tx: Tx, new: NewPool) -> Created<PoolView> {
+pub fn add_pool(manager: SignedIn<Text>, edit tx: Tx, new: NewPool) -> Created<PoolView> {
   Created(
     row.required(
       tx.execute_one<PoolView>(
