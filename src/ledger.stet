@@ -52,6 +52,8 @@ pub fn Ledger.revise(edit self, change: pure fn(edit Ledger) fails error.Error) 
 
 // Adds a depot if there's a `stock`, and otherwise a carrier.
 pub fn Ledger.add_party(edit self, name: Str, stock: Stock?, now: Moment) {
+  claim every id: Int { @balance_of(id) == (old self).balance_of(id) }
+
   if @parties.size >= max_parties {
     fail error.conflict("the pool has as many parties as it may", code: "pool_full")
   }
@@ -63,6 +65,19 @@ pub fn Ledger.add_party(edit self, name: Str, stock: Stock?, now: Moment) {
   }
 
   maps.add(edit @parties, Party { name, stock, counted_at: stock.map(_ => now) })
+}
+
+// Replaces a depot's stock with what has just been counted on its yard.
+pub fn Ledger.count_yard(edit self, depot_id: Int, stock: Stock, now: Moment) {
+  claim every id: Int { @balance_of(id) == (old self).balance_of(id) }
+
+  edit depot = @parties.get(depot_id) else fail error.not_found()
+  if depot.kind() != :depot {
+    fail error.conflict("a carrier has no yard", code: "not_a_depot")
+  }
+
+  depot.stock = stock
+  depot.counted_at = now
 }
 
 // Moves the balances of the transfer's two parties, and the stock of either that's a depot.

@@ -56,6 +56,10 @@ fn TestPool.transfer(self, from_id: Int, to_id: Int, pallets: Int, at: Str? = no
   @post("transfers", body.finish())
 }
 
+fn TestPool.count_yard(self, depot_id: Int, stock: Int) -> Reply {
+  @manager.put("{@path}/parties/{depot_id}/stock", json.object().put("stock", stock).finish())
+}
+
 fn TestPool.balances(self) -> List<Int> {
   listed = @get("parties")
   List.filled_by(listed.int_at("items.size"), i => listed.int_at("items.{i}.balance"))
@@ -201,5 +205,24 @@ test "whatever fails, a transfer that's retried under its key is recorded once" 
     _ = simulate(() => keyed.transfer(leeds, swift, 10))
     expect keyed.transfer(leeds, swift, 10).status() == 201
     expect pool.balances() == [10, -10] and pool.get("transfers").int_at("items.size") == 1
+  })
+}
+
+test "a yard count replaces the stock, and includes the exchanges before it" {
+  with_server(() => {
+    pool = add_pool(add_manager("ann"))
+    (leeds, swift) = (pool.add_depot("Leeds", 40), pool.add_carrier("Swift"))
+    _ = pool.transfer(leeds, swift, 10)
+    wait(2h)
+    expect pool.count_yard(leeds, 25).int_at("stock") == 25
+
+    expect pool.transfer(leeds, swift, 5, "2027-03-01T10:00:00Z").status() == 201
+    expect pool.balances() == [15, -15] and pool.stock(0) == 25
+    expect pool.transfer(leeds, swift, 5).status() == 201
+    expect pool.stock(0) == 20
+
+    expect pool.count_yard(leeds, -1).status() == 400
+    expect pool.count_yard(swift, 5).text_at("code") == "not_a_depot"
+    expect add_pool(pool.manager, "South").count_yard(leeds, 5).status() == 404
   })
 }

@@ -17,6 +17,7 @@ import ./pools
 pub fn add_routes(edit router: http.Router<Text>) {
   router.change("POST /pools/:pool_id/parties", add_party)
   router.query("GET /pools/:pool_id/parties", list_parties)
+  router.change("PUT /pools/:pool_id/parties/:id/stock", count_yard)
 }
 
 pub data StoredParty is Row { id: Int, party: Party }
@@ -67,6 +68,23 @@ fn add_party(
 
   id = maps.last_key(saved.parties)
   Created(view(id, saved.parties[id]))
+}
+
+data YardCount is Json { stock: Stock }
+
+fn count_yard(
+  manager: SignedIn<Text>,
+  edit tx: Tx,
+  pool_id: Int,
+  id: Int,
+  count: YardCount,
+) -> PartyView {
+  now = ledger_store.now(edit tx)
+  saved = ledger_store.update(edit tx, manager.owner(), pool_id, stored => {
+    stored.count_yard(id, count.stock, now)
+  })
+
+  view(id, saved.parties[id])
 }
 
 data PartyList is Json { items: List<PartyView> }
