@@ -2,9 +2,13 @@
 //
 // Pallets only go straight from a party that owes them to one that's owed. So a depot's stock only
 // falls or only rises, and if it doesn't end below zero, it's never below zero on the way.
+import ./grouping
 import ./ledger { Balance, Party }
 
 pub data Movement { from: Size, to: Size, pallets: Int }
+
+// `is_shortest` says that no plan has fewer movements. If it's false, one may or may not.
+pub data Plan { movements: List<Movement>, is_shortest: Bool }
 
 // Some depot owes more than it holds, so it would end below zero under any plan.
 pub data NotEnoughStock {}
@@ -23,7 +27,7 @@ pub fn shortfall(party: Party) -> Int {
   max(-party.balance - stock, 0)
 }
 
-pub fn plan(parties: [Party]) -> List<Movement> {
+pub fn plan(parties: [Party]) -> Plan {
   require parties.sum(party => party.balance) == 0
 
   // It's refused only if being settled would leave a depot below zero.
@@ -31,7 +35,7 @@ pub fn plan(parties: [Party]) -> List<Movement> {
 
   // Each movement is a real one, between two of the parties.
   claim if succeeds {
-    every movement in result {
+    every movement in result.movements {
       movement.from < parties.size
         and movement.to < parties.size
         and movement.from != movement.to
@@ -41,26 +45,29 @@ pub fn plan(parties: [Party]) -> List<Movement> {
 
   // Each party gets just what it's owed, or gives just what it owes.
   claim if succeeds {
-    every i in 0..parties.size { gain(result, i) == parties[i].balance }
+    every i in 0..parties.size { gain(result.movements, i) == parties[i].balance }
   }
 
   // No depot's stock is below zero after any number of the movements.
   claim if succeeds {
     every i in 0..parties.size {
-      every done in 0..=result.size {
-        if parties[i].stock is some(stock) { stock + gain(result[..done], i) >= 0 }
+      every done in 0..=result.movements.size {
+        if parties[i].stock is some(stock) { stock + gain(result.movements[..done], i) >= 0 }
       }
     }
   }
 
   // There are fewer movements than parties with a nonzero balance, or there are none of either.
   claim if succeeds {
-    result.size < max(parties.count(party => party.balance != 0), 1)
+    result.movements.size < max(parties.count(party => party.balance != 0), 1)
   }
 
   if parties.any(party => shortfall(party) > 0) { fail NotEnoughStock {} }
 
   var left: List<Int> = parties.map(party => party.balance), movements = List<Movement>()
+
+  // The groups only choose who pays whom, so the claims hold whatever they are.
+  groups = grouping.split(left)
   loop {
     invariant left.size == parties.size and left.sum() == 0
     invariant every i in 0..parties.size { left[i] + gain(movements, i) == parties[i].balance }
@@ -75,13 +82,31 @@ pub fn plan(parties: [Party]) -> List<Movement> {
     invariant movements.size + max(left.count(balance => balance != 0), 1)
       <= max(parties.count(party => party.balance != 0), 1)
 
-    from = left.find_where(balance => balance < 0) else break
-    to = left.find_where(balance => balance > 0) else break
+    from = next_party(left, groups.numbers, balance => balance < 0) else break
+    to = next_party(left, groups.numbers, balance => balance > 0) else break
     pallets = min(-left[from], left[to])
     left[from] += pallets
     left[to] -= pallets
     movements.push(Movement { from, to, pallets })
   }
 
-  movements
+  Plan { movements, is_shortest: groups.is_best }
+}
+
+// Of the parties whose balance is wanted, returns the first in the group with the lowest number. So
+// one group is settled before the next is begun.
+fn next_party(balances: [Int], group_numbers: [Int], is_wanted: pure fn(Int) -> Bool) -> Size? {
+  claim if result is some(party) { party < balances.size and is_wanted(balances[party]) }
+  claim if result is none {
+    every balance in balances { not is_wanted(balance) }
+  }
+
+  var found: Size? = none
+  for party, balance in balances {
+    if not is_wanted(balance) { continue }
+    if found is some(best) and group_numbers[best] <= group_numbers[party] { continue }
+    found = party
+  }
+
+  found
 }
