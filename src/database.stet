@@ -1,4 +1,5 @@
 // The tables.
+import server/cached
 import server/db
 import server/db_group
 import server/db_rules
@@ -75,5 +76,6 @@ pub Migrations is db.Schema {
           foreign key (manager_id, pool_id, to_id) references party (manager_id, pool_id, id))
         """,
     ),
+    cached.create_table,
   ]
 }

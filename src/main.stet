@@ -2,6 +2,10 @@
 // of copies can share the database.
 //
 // What must never happen, and what stops it:
+// - A plan leaves a balance unsettled, overdraws a depot or has too many movements.
+//   `settlement.plan` has a claim against each.
+// - A stale plan is shown. Plans are cached by the pool's revision, and `Ledger.revise` claims that
+//   every change raises that.
 // - A pool's balances don't sum to zero. `Ledger.revise` claims that every change keeps the sum,
 //   and the database checks it at each commit.
 // - A manager sees or changes another's pool. A statement can only name a table through
@@ -19,6 +23,7 @@ import ./accounts
 import ./database
 import ./ledger_store
 import ./parties
+import ./plans
 import ./pools
 import ./transfers
 
@@ -35,6 +40,7 @@ fn add_routes(edit router: http.Router<Text>) {
   pools.add_routes(edit router)
   parties.add_routes(edit router)
   transfers.add_routes(edit router)
+  plans.add_routes(edit router)
   router.health("/healthz", () => true)
 }
 
@@ -57,6 +63,7 @@ fn main() {
   // retries.
   var opened = db.open_from_settings(db.all_read_committed())
   opened.migrate<database.Migrations>()
+  opened.track_changes()
 
   // Up to four cores serve requests. They share what's created above, and the database's
   // connections. Each has its own copy of anything that's created inside this call.

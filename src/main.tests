@@ -1,6 +1,8 @@
 // These tests run the real server beside an empty database, on a simulated network and clock.
+import error
 import json
 import keys { FakeKeys }
+import sql
 import tasks
 import server/db { Schema }
 import server/scenarios {
@@ -66,6 +68,15 @@ fn TestPool.balances(self) -> List<Int> {
 }
 
 fn TestPool.stock(self, position: Int) -> Int { @get("parties").int_at("items.{position}.stock") }
+
+// Each of the plan's movements, as in "Leeds>Swift 10".
+fn TestPool.movements(self) -> List<Text> {
+  plan = @get("plan")
+  List.filled_by(plan.int_at("movements.size"), i => {
+    at = "movements.{i}"
+    "{plan.text_at("{at}.from")}>{plan.text_at("{at}.to")} {plan.int_at("{at}.pallets")}"
+  })
+}
 
 // The clock starts on 2027-03-01, so this is before any yard's count.
 const last_month: Str = "2027-02-10T08:00:00Z"
@@ -224,5 +235,86 @@ test "a yard count replaces the stock, and includes the exchanges before it" {
     expect pool.count_yard(leeds, -1).status() == 400
     expect pool.count_yard(swift, 5).text_at("code") == "not_a_depot"
     expect add_pool(pool.manager, "South").count_yard(leeds, 5).status() == 404
+  })
+}
+
+test "a plan nets the transfers, a late one makes a fresh plan, and carrying that out settles the pool" {
+  with_server(() => {
+    pool = add_pool(add_manager("ann"))
+    expect pool.movements() == []
+    (leeds, swift, york) =
+      (pool.add_depot("Leeds", 40), pool.add_carrier("Swift"), pool.add_depot("York", 0))
+    _ = pool.transfer(leeds, swift, 30)
+    _ = pool.transfer(swift, york, 30)
+    expect pool.get("plan").body
+      == `{"revision":5,"is_shortest":true,"movements":[{"step":1,"from_id":3,"from":"York","to_id":1,"to":"Leeds","pallets":30}]}`
+
+    _ = pool.transfer(york, swift, 12, last_month)
+    expect pool.movements() == ["Swift>Leeds 12", "York>Leeds 18"]
+    expect add_manager("bo").get("{pool.path}/plan").status() == 404
+
+    _ = pool.transfer(swift, leeds, 12)
+    _ = pool.transfer(york, leeds, 18)
+    expect pool.balances() == [0, 0, 0] and pool.movements() == []
+  })
+}
+
+test "there's no plan while a depot owes more than it holds" {
+  with_server(() => {
+    pool = add_pool(add_manager("ann"))
+    (leeds, swift) = (pool.add_depot("Leeds", 0), pool.add_carrier("Swift"))
+    _ = pool.transfer(swift, leeds, 30)
+    expect pool.movements() == ["Leeds>Swift 30"]
+
+    _ = pool.count_yard(leeds, 22)
+    refusal = pool.get("plan")
+    expect refusal.status() == 409 and refusal.text_at("code") == "not_enough_stock"
+    expect refusal.json_at("depots") == `[{"id":1,"name":"Leeds","short_by":8}]`
+
+    _ = pool.count_yard(leeds, 30)
+    expect pool.movements() == ["Leeds>Swift 30"]
+  })
+}
+
+// Sends a statement that doesn't come from the server.
+fn behind_its_back(statement: sql.Statement) {
+  with db.Pool = db.new_pool(), db.Db = test_db.of_scene() { _ = db.execute(statement) }
+}
+
+test "a plan is kept until its own pool changes" {
+  with_server(() => {
+    pool = add_pool(add_manager("ann"))
+    (swift, rapid) = (pool.add_carrier("Swift"), pool.add_carrier("Rapid"))
+    _ = pool.transfer(swift, rapid, 5)
+    expect pool.movements() == ["Rapid>Swift 5"]
+
+    behind_its_back("update party set name = upper(name)")
+    _ = add_pool(pool.manager, "South").add_carrier("Other")
+    expect pool.movements() == ["Rapid>Swift 5"]
+
+    _ = pool.transfer(swift, rapid, 1)
+    expect pool.movements() == ["RAPID>SWIFT 6"]
+  })
+}
+
+test "the database refuses balances that don't sum to zero" {
+  with_server(() => {
+    pool = add_pool(add_manager("ann"))
+    _ = pool.add_carrier("Swift")
+    expect behind_its_back("update party set balance = 1") fails error.Error { status: 500, .. }
+    expect pool.balances() == [0]
+  })
+}
+
+test "a plan includes the caller's transfer, while others record theirs" {
+  with_server(() => {
+    pool = add_pool(add_manager("ann"))
+    hub = pool.add_carrier("Hub")
+    carriers = List.filled_by(4, i => pool.add_carrier("C{i}"))
+    _ = tasks.map_index(4, i => {
+      _ = pool.movements()
+      expect pool.transfer(hub, carriers[i], i + 1).status() == 201
+      expect pool.movements().has("C{i}>Hub {i + 1}")
+    })
   })
 }

@@ -1,0 +1,84 @@
+// The routes for a pool's settlement plan.
+import json { Json }
+import server/auth
+import server/cached
+import server/db { Tx }
+import server/http { SignedIn }
+import server/verbs { Verbs }
+import ./parties { StoredParty }
+import ./pools
+import ./settlement
+
+pub fn add_routes(edit router: http.Router<Text>) {
+  router.query("GET /pools/:pool_id/plan", show_plan)
+}
+
+data MovementView { step: Int, from_id: Int, from: Text, to_id: Int, to: Text, pallets: Int }
+data PlanView is Json { revision: Int, is_shortest: Bool, movements: List<MovementView> }
+data Shortfall { id: Int, name: Text, short_by: Int }
+
+type Outcome = ready(PlanView) | short(List<Shortfall>)
+Outcome is Json
+
+// The revision is part of the cache's key, so a change to the pool ends its entry on every copy of
+// the server, and a change to the manager's other pools doesn't. The `ttl` only frees memory.
+data PlanOf is Json { pool_id: Int, revision: Int }
+
+PlanOf is cached.Question<auth.Owner> {
+  name = "settlement_plans"
+  ttl = 24h
+  ends_at_changes = false
+  fn answer(self, manager: auth.Owner, edit tx: Tx) -> Outcome {
+    outcome(parties.in_pool(edit tx, manager, @pool_id), @revision)
+  }
+}
+
+fn outcome(rows: [StoredParty], revision: Int) -> Outcome {
+  plan = settlement.plan(rows.map(row => row.party)) catch settlement.NotEnoughStock {} {
+    return :short(shortfalls(rows))
+  }
+
+  var movements = List<MovementView>()
+  for index, movement in plan.movements {
+    (from, to) = (rows[movement.from], rows[movement.to])
+    movements.push(MovementView {
+      step: index + 1,
+      from_id: from.id,
+      from: from.party.name,
+      to_id: to.id,
+      to: to.party.name,
+      pallets: movement.pallets,
+    })
+  }
+
+  :ready(PlanView { revision, is_shortest: plan.is_shortest, movements })
+}
+
+fn shortfalls(rows: [StoredParty]) -> List<Shortfall> {
+  rows
+    .map(row => Shortfall {
+      id: row.id,
+      name: row.party.name,
+      short_by: settlement.shortfall(row.party),
+    })
+    .filter(depot => depot.short_by > 0)
+}
+
+data NoPlan is Json { error: Text, code: Text, depots: List<Shortfall> }
+
+fn no_plan(depots: [Shortfall]) -> http.Response {
+  http.json(409, json.encode(NoPlan {
+    error: "some depots owe more pallets than they hold",
+    code: "not_enough_stock",
+    depots,
+  }))
+}
+
+// A `query` reads one snapshot, so the parties are those of the revision.
+fn show_plan(manager: SignedIn<Text>, edit tx: Tx, pool_id: Int) -> http.Response {
+  revision = pools.find(edit tx, manager.owner(), pool_id).revision
+  match cached.get(edit tx, manager.owner(), PlanOf { pool_id, revision }) {
+    :ready(plan) => http.json(200, json.encode(plan))
+    :short(depots) => no_plan(depots)
+  }
+}
