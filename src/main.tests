@@ -1,4 +1,5 @@
 // These tests run the real server beside an empty database, on a simulated network and clock.
+import csv
 import error
 import json
 import keys { FakeKeys }
@@ -316,5 +317,40 @@ test "a plan includes the caller's transfer, while others record theirs" {
       expect pool.transfer(hub, carriers[i], i + 1).status() == 201
       expect pool.movements().has("C{i}>Hub {i + 1}")
     })
+  })
+}
+
+test "the download has the plan's movements in order, and no name runs as a formula" {
+  with_server(() => {
+    pool = add_pool(add_manager("ann"))
+    expect pool.get("plan.csv").body == "\u{feff}step,from,to,pallets\r\n"
+    (leeds, swift, sum) =
+      (pool.add_depot("Leeds, Süd", 40), pool.add_carrier("Swift"), pool.add_carrier("=1+1"))
+    _ = pool.transfer(leeds, swift, 30)
+    _ = pool.transfer(leeds, sum, 4)
+
+    sheet = pool.get("plan.csv")
+    expect sheet.header("content-type") == "text/csv; charset=utf-8"
+    expect sheet.header("content-disposition").contains("pool-1-plan-5.csv")
+    expect csv.rows(sheet.body, ',') == [
+      ["step", "from", "to", "pallets"],
+      ["1", "Swift", "Leeds, Süd", "30"],
+      ["2", "'=1+1", "Leeds, Süd", "4"],
+    ]
+  })
+}
+
+test "there's no download of a plan that's out of date or can't be carried out" {
+  with_server(() => {
+    pool = add_pool(add_manager("ann"))
+    (leeds, swift) = (pool.add_depot("Leeds", 5), pool.add_carrier("Swift"))
+    _ = pool.transfer(swift, leeds, 5, last_month)
+    reviewed = pool.get("plan").int_at("revision")
+    expect pool.get("plan.csv?revision={reviewed}").status() == 200
+    expect pool.get("plan.csv?revision=").status() == 400
+
+    _ = pool.transfer(swift, leeds, 1, last_month)
+    expect pool.get("plan.csv?revision={reviewed}").text_at("code") == "stale_plan"
+    expect pool.get("plan.csv").text_at("code") == "not_enough_stock"
   })
 }

@@ -1,9 +1,12 @@
 // The routes for a pool's settlement plan.
+import csv
+import error
 import json { Json }
 import server/auth
 import server/cached
 import server/db { Tx }
 import server/http { SignedIn }
+import server/sheets
 import server/verbs { Verbs }
 import ./parties { StoredParty }
 import ./pools
@@ -11,6 +14,7 @@ import ./settlement
 
 pub fn add_routes(edit router: http.Router<Text>) {
   router.query("GET /pools/:pool_id/plan", show_plan)
+  router.query("GET /pools/:pool_id/plan.csv", download_plan)
 }
 
 data MovementView { step: Int, from_id: Int, from: Text, to_id: Int, to: Text, pallets: Int }
@@ -81,4 +85,36 @@ fn show_plan(manager: SignedIn<Text>, edit tx: Tx, pool_id: Int) -> http.Respons
     :ready(plan) => http.json(200, json.encode(plan))
     :short(depots) => no_plan(depots)
   }
+}
+
+// The revision of the plan that the manager reviewed, so that another isn't dispatched in its
+// place.
+data Reviewed { revision: Int? = none }
+Reviewed is http.Query { null_is_none = false }
+
+fn download_plan(
+  manager: SignedIn<Text>,
+  edit tx: Tx,
+  pool_id: Int,
+  reviewed: Reviewed,
+) -> http.Response {
+  revision = pools.find(edit tx, manager.owner(), pool_id).revision
+  if reviewed.revision is some(wanted) and wanted != revision {
+    fail error.conflict("the pool has changed, so review its new plan", code: "stale_plan")
+  }
+
+  match cached.get(edit tx, manager.owner(), PlanOf { pool_id, revision }) {
+    :ready(plan) => sheets.download("pool-{pool_id}-plan-{revision}.csv", dispatch_sheet(plan))
+    :short(depots) => no_plan(depots)
+  }
+}
+
+fn dispatch_sheet(plan: PlanView) -> csv.Writer {
+  var sheet = csv.Writer.for_people(',', [:general, :words, :words, :general])
+  sheet.write_row(["step", "from", "to", "pallets"])
+  for movement in plan.movements {
+    sheet.write_row(["{movement.step}", movement.from, movement.to, "{movement.pallets}"])
+  }
+
+  sheet
 }
