@@ -5,7 +5,9 @@ import json
 import keys { FakeKeys }
 import sql
 import tasks
+import server/access_test { Customer }
 import server/db { Schema }
+import server/request_search
 import server/scenarios {
   Reply, TestClient, anonymous, as_user, becomes_true, day, kill, start, wait,
 }
@@ -353,4 +355,27 @@ test "there's no download of a plan that's out of date or can't be carried out" 
     expect pool.get("plan.csv?revision={reviewed}").text_at("code") == "stale_plan"
     expect pool.get("plan.csv").text_at("code") == "not_enough_stock"
   })
+}
+
+fn set_up_manager(name: Str) -> Customer {
+  pool = add_pool(add_manager(name), name)
+  (depot, carrier) = (pool.add_depot("{name} depot", 3), pool.add_carrier("{name} carrier"))
+  for pallets in [1, 2] { _ = pool.transfer(carrier, depot, pallets) }
+  _ = pool.count_yard(depot, 4)
+  _ = pool.get("transfers?after={pool.get("transfers?limit=1").text_at("next")}")
+  _ = pool.get("plan.csv?revision={pool.get("plan").int_at("revision")}")
+  _ = add_pool(pool.manager, "{name} too")
+  _ = pool.manager.get("/pools?after={pool.manager.get("/pools?limit=1").text_at("next")}")
+  Customer { people: [pool.manager], staff: [admin()], staff_only: ["/accounts/*"] }
+}
+
+// This finds each route by itself, including any that's added later.
+test "each route keeps managers apart" {
+  set_time_limit(5m)
+  access_test.run(with_server, set_up_manager)
+}
+
+test "no sequence of requests breaks a rule or gets a 500" (seed: request_search.Seed) {
+  set_time_limit(5m)
+  request_search.run(with_server, seed, set_up_manager)
 }
