@@ -13,8 +13,11 @@ import ./pools
 import ./settlement
 
 pub fn add_routes(edit router: http.Router<Text>) {
-  router.query("GET /pools/:pool_id/plan", show_plan)
-  router.query("GET /pools/:pool_id/plan.csv", download_plan)
+  // The search for the fewest movements can take 200 ms, which is too near the usual limit.
+  router.with(http.Options { cpu: 2s }, group => {
+    group.query("GET /pools/:pool_id/plan", show_plan)
+    group.query("GET /pools/:pool_id/plan.csv", download_plan)
+  })
 }
 
 data MovementView { step: Int, from_id: Int, from: Text, to_id: Int, to: Text, pallets: Int }

@@ -1,0 +1,126 @@
+#!/usr/bin/env python3
+"""Fills pools through two copies of the built server at once, and carries out their plans."""
+import csv
+import io
+import json
+import os
+import random
+import subprocess
+import time
+import urllib.error
+import urllib.request
+from concurrent.futures import ThreadPoolExecutor
+
+ADMIN_TOKEN = "the-admin-token-for-this-script"
+PORTS = [int(os.environ["PORT"]), int(os.environ["PORT"]) + 1]
+MAX_PARTIES = 1000
+MAX_PALLETS = 1_000_000_000
+LONG_AGO = "2020-01-01T00:00:00Z"
+
+
+def call(token, path, body=None, copy=0, status=None):
+    request = urllib.request.Request(
+        f"http://127.0.0.1:{PORTS[copy % 2]}{path}",
+        data=None if body is None else json.dumps(body).encode(),
+        headers={"authorization": f"Bearer {token}", "content-type": "application/json"},
+    )
+    try:
+        reply = urllib.request.urlopen(request, timeout=60)
+    except urllib.error.HTTPError as refusal:
+        reply = refusal
+    text = reply.read().decode("utf-8-sig")
+    assert reply.status == (status or (200 if body is None else 201)), (path, reply.status, text)
+    return json.loads(text) if "json" in reply.headers["content-type"] else text
+
+
+def wait_until_up(port):
+    for _ in range(600):
+        try:
+            return urllib.request.urlopen(f"http://127.0.0.1:{port}/healthz", timeout=5)
+        except OSError:
+            time.sleep(0.1)
+    raise TimeoutError("the server didn't start")
+
+
+def at_once(work, count):
+    with ThreadPoolExecutor(4) as threads:
+        return list(threads.map(work, range(count)))
+
+
+def settle(token, amounts):
+    """Has each party hand the next its amount, checks the plan, and returns the pool and plan."""
+    size = len(amounts)
+    balances = [amounts[i] - amounts[i - 1] for i in range(size)]
+    pool = f"/pools/{call(token, '/pools', {'name': 'North'})['id']}"
+
+    def add_depot(i):  # It has the longest name, and no pallet to spare.
+        name = f"{i:03}-" + "\N{DELIVERY TRUCK}" * 96
+        body = {"name": name, "kind": "depot", "stock": max(-balances[i], 0)}
+        return call(token, f"{pool}/parties", body, copy=i)["id"]
+
+    ids = at_once(add_depot, size)
+    assert [call(token, f"{pool}/plan", copy=i)["movements"] for i in range(2)] == [[], []]
+
+    def transfer(i):
+        sides = {"from_id": ids[i], "to_id": ids[(i + 1) % size]}
+        body = {**sides, "pallets": amounts[i], "exchanged_at": LONG_AGO}
+        call(token, f"{pool}/transfers", body, copy=i)
+
+    at_once(transfer, size)
+    depots = {depot["id"]: depot for depot in call(token, f"{pool}/parties")["items"]}
+    assert [depots[depot_id]["balance"] for depot_id in ids] == balances
+
+    began = time.monotonic()
+    plan = call(token, f"{pool}/plan")
+    movements = plan["movements"]
+    print(f"{size} parties: {len(movements)} movements in {time.monotonic() - began:.3f} s")
+    assert plan == call(token, f"{pool}/plan", copy=1)
+    assert len(movements) < sum(balance != 0 for balance in balances)
+
+    for movement in movements:
+        for side, gain in ("from_id", -movement["pallets"]), ("to_id", movement["pallets"]):
+            depot = depots[movement[side]]
+            depot["stock"] += gain
+            depot["balance"] -= gain
+            assert depot["stock"] >= 0
+    assert all(depot["balance"] == 0 for depot in depots.values())
+
+    rows = list(csv.DictReader(io.StringIO(call(token, f"{pool}/plan.csv"))))
+    columns = ["step", "from", "to", "pallets"]
+    assert rows == [{name: str(movement[name]) for name in columns} for movement in movements]
+    return pool, plan
+
+
+def check():
+    account = call(ADMIN_TOKEN, "/accounts", {"name": "ann", "role": "manager"})
+    token = call(ADMIN_TOKEN, f"/accounts/{account['id']}/token", {})["token"]
+    rng = random.Random(1)
+
+    # Large amounts leave few groups that sum to zero, so each search runs for as long as it may.
+    _, plan = settle(token, [rng.randint(1, MAX_PALLETS) for _ in range(20)])
+    assert plan["is_shortest"]
+
+    pool, plan = settle(token, [rng.randint(1, MAX_PALLETS) for _ in range(MAX_PARTIES)])
+    assert not plan["is_shortest"]
+    refusal = call(token, f"{pool}/parties", {"name": "Swift", "kind": "carrier"}, status=409)
+    assert refusal["code"] == "pool_full"
+
+    # With everyday amounts, the limited search saves many of the 59 movements.
+    _, plan = settle(token, [rng.randint(1, 300) for _ in range(60)])
+    assert len(plan["movements"]) <= 45
+
+
+servers = [
+    subprocess.Popen(
+        [os.environ["PROGRAM"]], env={**os.environ, "PORT": str(port), "ADMIN_TOKEN": ADMIN_TOKEN}
+    )
+    for port in PORTS
+]
+try:
+    for port in PORTS:
+        wait_until_up(port)
+    check()
+finally:
+    for server in servers:
+        server.terminate()
+        server.wait()
