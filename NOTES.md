@@ -23,3 +23,19 @@
 4. A pool's balances always sum to zero, and each is just what the party's transfers add up to.
 5. I'm never shown a plan that leaves out a transfer or a yard count that I've recorded.
 6. No other manager can see or change my pools.
+
+## Other rules
+- A transfer with no `exchanged_at` took place now. One in the future is refused, and one at the very
+  time of a yard's count comes after that count.
+- A transfer after the count is refused if the giving depot doesn't hold that many pallets. Record
+  its receipts first, or count its yard again.
+- A transfer can't be edited or deleted. To undo one, record its opposite with the same `exchanged_at`.
+- Asking for a plan changes nothing. Record each movement as a transfer once a truck has made it.
+- A movement goes straight from a party that owes to one that's owed, even if they never exchanged.
+- A plan is marked `is_shortest` if at most 20 parties have a nonzero balance, leaving out pairs whose
+  balances are exact opposites. The same balances always get the same plan.
+- A pool has at most 1,000 parties. A transfer, a stock or a balance is at most a billion pallets.
+- A name is one line of 1 to 100 characters. Two parties in a pool can't have names that differ only
+  in case, or in spaces at either end.
+- In the CSV, a name that a spreadsheet would run or convert has a ' before it.
+- Staff manage accounts, and see only the pools that they made. They can issue any account's token.
