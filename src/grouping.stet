@@ -81,6 +81,7 @@ fn Search.place_groups(edit self, size: Int, enough: Int) {
 
 // Tries to bring a group, whose balances sum to `total`, up to `size` parties that sum to zero. It
 // only adds parties that come after the group's last. If it can't, it leaves the group as it was.
+// allow(may-not-terminate): Each call adds a party to the group, so it's less than `size` calls deep.
 fn Search.complete(edit self, edit group: List<Int>, total: Int, size: Int) -> Bool {
   last = group[group.size - 1]
   if group.size == size - 1 {
