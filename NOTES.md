@@ -27,6 +27,9 @@
 ## Other rules
 - A transfer with no `exchanged_at` took place now. One in the future is refused, and one at the very
   time of a yard's count comes after that count.
+- A pool's changes are dated in the order that they're saved, at least a microsecond apart, even if
+  the database's clock is put back. So of a count and a transfer that are sent together, the transfer
+  either is dated before the count, which is taken to include it, or moves the counted stock.
 - A transfer after the count is refused if the giving depot doesn't hold that many pallets. Record
   its receipts first, or count its yard again.
 - A transfer can't be edited or deleted. To undo one, record its opposite with the same `exchanged_at`.

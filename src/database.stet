@@ -77,5 +77,9 @@ pub Migrations is db.Schema {
         """,
     ),
     cached.create_table,
+    db.step(
+      "add_pool_changed_at",
+      "alter table pool add changed_at timestamptz not null default now()",
+    ),
   ]
 }

@@ -32,8 +32,13 @@ pub fn Party.kind(self) -> Kind {
 pub data Transfer { from_id: Int, to_id: Int, pallets: Pallets, exchanged_at: Moment }
 pub Transfer is Row
 
+// A transfer as a manager reports it. Only a late one needs its `exchanged_at`.
+pub data NewTransfer { from_id: Int, to_id: Int, pallets: Pallets, exchanged_at: Moment? = none }
+pub NewTransfer is Json
+
 // The revision goes up with every change, so it tells whether a plan is still current.
-pub data Pool { revision: Int = 0 }
+// `changed_at` is the time of the latest change, and so during a change it's the time now.
+pub data Pool { revision: Int = 0, changed_at: Moment = Moment.epoch() }
 pub Pool is Row
 
 pub data Ledger { pool: Pool = Pool {}, parties: Map<Int, Party> = Map() }
@@ -42,16 +47,31 @@ pub fn Ledger.sums_to_zero(self) -> Bool { maps.sum(@parties, party => party.bal
 
 // Every saved change goes through here, so these claims are proved for each `change` in the
 // program.
-pub fn Ledger.revise(edit self, change: pure fn(edit Ledger) fails error.Error) {
+//
+// Requests can get the pool's lock in another order than they read the `clock`, and a clock can be
+// put back. So each change is dated after the last one, whatever the clock says. Otherwise a count
+// could be dated before a transfer whose pallets it has just overwritten.
+pub fn Ledger.revise<T: Owned>(
+  edit self,
+  clock: Moment,
+  change: pure fn(edit Ledger) -> T fails error.Error,
+) -> T {
   claim if succeeds and (old self).sums_to_zero() { @sums_to_zero() }
   claim if succeeds { @pool.revision > old @pool.revision }
+  claim if succeeds {
+    @pool.changed_at > old @pool.changed_at and @pool.changed_at >= clock
+  }
 
-  change(edit self)
+  now = max(clock, @pool.changed_at + 1us)
+  if now == @pool.changed_at { panic("the pool's last change is at the very end of time") }
+
+  @pool.changed_at = now
   @pool.revision += 1
+  change(edit self)
 }
 
 // Adds a depot if there's a `stock`, and otherwise a carrier.
-pub fn Ledger.add_party(edit self, name: Str, stock: Stock?, now: Moment) {
+pub fn Ledger.add_party(edit self, name: Str, stock: Stock?) {
   claim every id: Int { @balance_of(id) == (old self).balance_of(id) }
 
   if @parties.size >= max_parties {
@@ -64,11 +84,11 @@ pub fn Ledger.add_party(edit self, name: Str, stock: Stock?, now: Moment) {
     fail error.conflict("the pool has a party of that name", code: "name_taken")
   }
 
-  maps.add(edit @parties, Party { name, stock, counted_at: stock.map(_ => now) })
+  maps.add(edit @parties, Party { name, stock, counted_at: stock.map(_ => @pool.changed_at) })
 }
 
 // Replaces a depot's stock with what has just been counted on its yard.
-pub fn Ledger.count_yard(edit self, depot_id: Int, stock: Stock, now: Moment) {
+pub fn Ledger.count_yard(edit self, depot_id: Int, stock: Stock) {
   claim every id: Int { @balance_of(id) == (old self).balance_of(id) }
 
   edit depot = @parties.get(depot_id) else fail error.not_found()
@@ -77,30 +97,30 @@ pub fn Ledger.count_yard(edit self, depot_id: Int, stock: Stock, now: Moment) {
   }
 
   depot.stock = stock
-  depot.counted_at = now
+  depot.counted_at = @pool.changed_at
 }
 
 // Moves the balances of the transfer's two parties, and the stock of either that's a depot.
-pub fn Ledger.record(edit self, transfer: Transfer) {
+// Returns the transfer to save.
+pub fn Ledger.record(edit self, new: NewTransfer) -> Transfer {
   claim every id: Int {
     if succeeds {
-      @balance_of(id) == (old self).balance_of(id) + credit(transfer, id)
+      @balance_of(id) == (old self).balance_of(id) + credit(result, id)
     }
   }
 
-  claim if not (old @parties).has(transfer.from_id) or not (old @parties).has(transfer.to_id) {
-    fails
-  }
+  claim if not (old @parties).has(new.from_id) or not (old @parties).has(new.to_id) { fails }
 
-  error.check(
-    transfer.from_id != transfer.to_id,
-    "a transfer needs two different parties",
-    code: "same_party",
-  )
-  giver = @party(transfer.from_id).after_receiving(-transfer.pallets, transfer.exchanged_at)
-  taker = @party(transfer.to_id).after_receiving(transfer.pallets, transfer.exchanged_at)
-  @parties[transfer.from_id] = giver
-  @parties[transfer.to_id] = taker
+  NewTransfer { from_id, to_id, pallets, .. } = new
+  exchanged_at = new.exchanged_at else @pool.changed_at
+  error.check(exchanged_at <= @pool.changed_at, "exchanged_at is in the future", code: "in_future")
+  error.check(from_id != to_id, "a transfer needs two different parties", code: "same_party")
+
+  giver = @party(from_id).after_receiving(-pallets, exchanged_at)
+  taker = @party(to_id).after_receiving(pallets, exchanged_at)
+  @parties[from_id] = giver
+  @parties[to_id] = taker
+  Transfer { from_id, to_id, pallets, exchanged_at }
 }
 
 spec fn Ledger.balance_of(self, id: Int) -> Int { @parties.get(id)?.balance else 0 }

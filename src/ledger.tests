@@ -6,8 +6,19 @@ test "a full pool takes no more parties" {
     pool.parties[id] = Party { name: "{id}", stock: none, counted_at: none }
   }
 
-  pool.add_party("last", none, noon)
-  expect pool.add_party("one too many", none, noon) fails error.Error { status: 409, .. }
+  pool.add_party("last", none)
+  expect pool.add_party("one too many", none) fails error.Error { status: 409, .. }
+}
+
+test "a count is dated after a transfer that got the lock first, though it read the clock first" {
+  var pool = Ledger {}
+  pool.parties[1] = Party { name: "Leeds", stock: 10, counted_at: noon }
+  pool.parties[2] = Party { name: "Swift", stock: none, counted_at: none }
+
+  new = NewTransfer { from_id: 1, to_id: 2, pallets: 1 }
+  transfer = pool.revise(noon + 2s, stored => stored.record(new))
+  pool.revise(noon + each(1s, 2s), stored => stored.count_yard(1, 1_000))
+  expect transfer.exchanged_at == noon + 2s and pool.parties[1].counted_at == noon + 2s + 1us
 }
 
 test "an exchange at the very time of a count comes after it" {

@@ -5,7 +5,7 @@ import server/db { Tx }
 import server/db_group
 import server/row
 import ./access
-import ./ledger { Ledger, Transfer }
+import ./ledger { Ledger, NewTransfer, Transfer }
 
 fn ledger_tables(edit stored: Ledger, edit tables: db_group.Tables) {
   tables.required_row("pool (manager_id, id)", edit stored.pool)
@@ -25,6 +25,7 @@ pub fn update(
   pool_id: Int,
   change: pure fn(edit Ledger) fails error.Error,
 ) -> Ledger {
+  clock = read_clock(edit tx)
   key = ledger_key(manager, pool_id)
   (_, saved) = db_group.update(
     edit tx,
@@ -32,7 +33,7 @@ pub fn update(
     Ledger {},
     ledger_tables,
     Ledger.sums_to_zero,
-    stored => { stored.revise(change) },
+    stored => stored.revise(clock, change),
   )
 
   saved
@@ -46,14 +47,15 @@ fn transfer_tables(edit transfer: Transfer?, edit tables: db_group.Tables) {
   tables.row("transfer (manager_id, pool_id, id)", edit transfer)
 }
 
-// Saves a transfer together with the balances that it moves, and returns its id.
-pub fn record(edit tx: Tx, manager: auth.Owner, pool_id: Int, transfer: Transfer) -> Int {
+// Saves a transfer together with the balances that it moves, and returns it with its id.
+pub fn record(edit tx: Tx, manager: auth.Owner, pool_id: Int, new: NewTransfer) -> (Int, Transfer) {
+  clock = read_clock(edit tx)
   id = db_group.next_id(edit tx, "transfer (id)")
   pool_key = ledger_key(manager, pool_id)
   transfer_key =
     db_group.owned_tables(access.writable_transfers(manager)).key(["{pool_id}", "{id}"])
 
-  _ = db_group.update_several(
+  (_, saved) = db_group.update_several(
     edit tx,
     Posting {},
     (posting, groups) => {
@@ -61,13 +63,12 @@ pub fn record(edit tx: Tx, manager: auth.Owner, pool_id: Int, transfer: Transfer
       groups.add(transfer_key, edit posting.transfer, transfer_tables, _ => true)
     },
     posting => {
-      posting.ledger.revise(stored => stored.record(transfer))
-      posting.transfer = transfer
+      posting.transfer = posting.ledger.revise(clock, stored => stored.record(new))
     },
   )
 
-  id
+  (id, saved.transfer else panic("the transfer has just been saved"))
 }
 
-// The database's clock, which all copies of the server share.
-pub fn now(edit tx: Tx) -> Moment { row.required(tx.one<Moment>("select now()")) }
+// The database's clock, which all copies of the server share. It says when the transaction began.
+fn read_clock(edit tx: Tx) -> Moment { row.required(tx.one<Moment>("select now()")) }

@@ -1,7 +1,7 @@
 // These tests run the real server beside an empty database, on a simulated network and clock.
 import csv
 import error
-import json
+import json { Json }
 import keys { FakeKeys }
 import sql
 import tasks
@@ -9,7 +9,7 @@ import server/access_test { Customer }
 import server/db { Schema }
 import server/request_search
 import server/scenarios {
-  Reply, TestClient, anonymous, as_user, becomes_true, day, kill, start, wait,
+  Reply, TestClient, anonymous, as_user, becomes_true, day, kill, move_clock, start, wait,
 }
 import server/test_db
 
@@ -238,6 +238,56 @@ test "a yard count replaces the stock, and includes the exchanges before it" {
     expect pool.count_yard(leeds, -1).status() == 400
     expect pool.count_yard(swift, 5).text_at("code") == "not_a_depot"
     expect add_pool(pool.manager, "South").count_yard(leeds, 5).status() == 404
+  })
+}
+
+data ListedTransfer { from_id: Int, to_id: Int, pallets: Int, exchanged_at: Moment }
+data ListedParty { id: Int, balance: Int, stock: Int? = none, counted_at: Moment? = none }
+ListedTransfer is Json
+ListedParty is Json
+
+fn TestPool.transfers(self) -> List<ListedTransfer> {
+  json.decode<List<ListedTransfer>>(@get("transfers").json_at("items"))
+}
+
+fn TestPool.parties(self) -> List<ListedParty> {
+  json.decode<List<ListedParty>>(@get("parties").json_at("items"))
+}
+
+test "when counts and transfers race, the stock is the last count less the transfers dated from then on" {
+  set_time_limit(5m)
+  with_server(() => {
+    pool = add_pool(add_manager("ann"))
+    (leeds, swift) = (pool.add_depot("Leeds", 40), pool.add_carrier("Swift"))
+    replies = simulate(only: [], () => tasks.map_index(5, i => {
+      if i % 2 == 1 {
+        pool.count_yard(leeds, 1_000 * i)
+      } else {
+        pool.transfer(leeds, swift, i + 1)
+      }
+    }))
+
+    expect replies.map(reply => reply.status()) == [201, 200, 201, 200, 201]
+    counts = [1, 3].map(i => json.decode<ListedParty>(replies[i].body))
+    last = counts.max_by(count => count.counted_at else Moment.epoch()) else panic("there are two")
+    counted_at = last.counted_at else panic("a depot has a count")
+    since = pool.transfers().filter(transfer => transfer.exchanged_at >= counted_at)
+    expect pool.parties()[0].counted_at == counted_at
+    expect pool.stock(0) == (last.stock else 0) - since.sum(transfer => transfer.pallets)
+  })
+}
+
+test "a pool's changes stay in order when the database's clock is put back" {
+  with_server(() => {
+    pool = add_pool(add_manager("ann"))
+    (leeds, swift) = (pool.add_depot("Leeds", 40), pool.add_carrier("Swift"))
+    move_clock(-1h)
+    expect pool.transfer(leeds, swift, 10).status() == 201
+    expect pool.stock(0) == 30
+
+    move_clock(-1h)
+    count = json.decode<ListedParty>(pool.count_yard(leeds, 25).body)
+    expect count.counted_at is some(at) and at > pool.transfers()[0].exchanged_at
   })
 }
 

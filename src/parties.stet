@@ -61,9 +61,8 @@ fn add_party(
     "a depot needs a stock, and a carrier has none",
   )
 
-  now = ledger_store.now(edit tx)
   saved = ledger_store.update(edit tx, manager.owner(), pool_id, stored => {
-    stored.add_party(new.name, new.stock, now)
+    stored.add_party(new.name, new.stock)
   })
 
   id = maps.last_key(saved.parties)
@@ -79,9 +78,8 @@ fn count_yard(
   id: Int,
   count: YardCount,
 ) -> PartyView {
-  now = ledger_store.now(edit tx)
   saved = ledger_store.update(edit tx, manager.owner(), pool_id, stored => {
-    stored.count_yard(id, count.stock, now)
+    stored.count_yard(id, count.stock)
   })
 
   view(id, saved.parties[id])

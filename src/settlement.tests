@@ -35,7 +35,7 @@ test "the ledger accepts a plan's movements in order, from yards with nothing to
 
   for movement in plan(parties).movements {
     Movement { from, to, pallets } = movement
-    pool.record(ledger.Transfer { from_id: from, to_id: to, pallets, exchanged_at: Moment.epoch() })
+    _ = pool.record(ledger.NewTransfer { from_id: from, to_id: to, pallets })
   }
 
   expect pool.parties.all((_, party) => party.balance == 0)

@@ -1,5 +1,4 @@
 // The routes for a pool's transfers.
-import error
 import json { Json }
 import sql { Row }
 import server/db { Page, Tx }
@@ -7,21 +6,13 @@ import server/http { Created, SignedIn }
 import server/owned
 import server/verbs { Verbs }
 import ./access
-import ./ledger { Pallets, Transfer }
+import ./ledger { NewTransfer, Transfer }
 import ./ledger_store
 import ./pools
 
 pub fn add_routes(edit router: http.Router<Text>) {
   router.change("POST /pools/:pool_id/transfers", record_transfer)
   router.query("GET /pools/:pool_id/transfers", list_transfers)
-}
-
-// Only a late transfer needs its `exchanged_at`.
-data NewTransfer is Json {
-  from_id: Int,
-  to_id: Int,
-  pallets: Pallets,
-  exchanged_at: Moment? = none,
 }
 
 data TransferView is Json, Row {
@@ -38,13 +29,8 @@ fn record_transfer(
   pool_id: Int,
   new: NewTransfer,
 ) -> Created<TransferView> {
-  now = ledger_store.now(edit tx)
-  exchanged_at = new.exchanged_at else now
-  error.check(exchanged_at <= now, "exchanged_at is in the future", code: "in_future")
-
-  NewTransfer { from_id, to_id, pallets, .. } = new
-  transfer = Transfer { from_id, to_id, pallets, exchanged_at }
-  id = ledger_store.record(edit tx, manager.owner(), pool_id, transfer)
+  (id, saved) = ledger_store.record(edit tx, manager.owner(), pool_id, new)
+  Transfer { from_id, to_id, pallets, exchanged_at } = saved
   Created(TransferView { id, from_id, to_id, pallets, exchanged_at })
 }
 

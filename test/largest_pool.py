@@ -1,5 +1,8 @@
 #!/usr/bin/env python3
-"""Fills pools through two copies of the built server at once, and carries out their plans."""
+"""Fills pools through two copies of the built server at once, and carries out their plans.
+
+It also races yard counts with transfers, which a real clock and real locks can put out of order.
+"""
 import csv
 import io
 import json
@@ -10,6 +13,7 @@ import time
 import urllib.error
 import urllib.request
 from concurrent.futures import ThreadPoolExecutor
+from datetime import datetime
 
 ADMIN_TOKEN = "the-admin-token-for-this-script"
 PORTS = [int(os.environ["PORT"]), int(os.environ["PORT"]) + 1]
@@ -18,11 +22,12 @@ MAX_PALLETS = 1_000_000_000
 LONG_AGO = "2020-01-01T00:00:00Z"
 
 
-def call(token, path, body=None, copy=0, status=None):
+def call(token, path, body=None, copy=0, status=None, method=None):
     request = urllib.request.Request(
         f"http://127.0.0.1:{PORTS[copy % 2]}{path}",
         data=None if body is None else json.dumps(body).encode(),
         headers={"authorization": f"Bearer {token}", "content-type": "application/json"},
+        method=method,
     )
     try:
         reply = urllib.request.urlopen(request, timeout=60)
@@ -91,9 +96,32 @@ def settle(token, amounts):
     return pool, plan
 
 
+def race_counts_with_transfers(token, rounds):
+    pool = f"/pools/{call(token, '/pools', {'name': 'South'})['id']}"
+    leeds = call(token, f"{pool}/parties", {"name": "Leeds", "kind": "depot", "stock": 1000})["id"]
+    swift = call(token, f"{pool}/parties", {"name": "Swift", "kind": "carrier"})["id"]
+
+    def count_or_transfer(i):
+        if i == 0:
+            path = f"{pool}/parties/{leeds}/stock"
+            return call(token, path, {"stock": 1000}, status=200, method="PUT")["counted_at"]
+        body = {"from_id": leeds, "to_id": swift, "pallets": 1}
+        return call(token, f"{pool}/transfers", body, copy=i)["exchanged_at"]
+
+    wrong = 0
+    with ThreadPoolExecutor(5) as threads:
+        for _ in range(rounds):
+            times = threads.map(count_or_transfer, range(5))
+            counted_at, *exchanges = map(datetime.fromisoformat, times)
+            stock = call(token, f"{pool}/parties")["items"][0]["stock"]
+            wrong += stock != 1000 - sum(at >= counted_at for at in exchanges)
+    assert wrong == 0, f"the stock was wrong in {wrong} of {rounds} rounds"
+
+
 def check():
     account = call(ADMIN_TOKEN, "/accounts", {"name": "ann", "role": "manager"})
     token = call(ADMIN_TOKEN, f"/accounts/{account['id']}/token", {})["token"]
+    race_counts_with_transfers(token, 300)
     rng = random.Random(1)
 
     # Large amounts leave few groups that sum to zero, so each search runs for as long as it may.
