@@ -81,5 +81,7 @@ pub Migrations is db.Schema {
       "add_pool_changed_at",
       "alter table pool add changed_at timestamptz not null default now()",
     ),
+    db_rules.on_update("transfer_is_never_edited", "transfer", "false"),
+    db_rules.on_delete("transfer_is_never_deleted", "transfer", "false"),
   ]
 }

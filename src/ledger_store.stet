@@ -1,4 +1,7 @@
 // Saves changes to a ledger. Each one locks its pool, so a pool's changes take turns.
+//
+// All that's saved is what `amend` or `Posting.post` leaves. Neither loads the pool's transfers, so
+// their claims are about any list of `saved` ones: if the ledger agreed with those, it still does.
 import error
 import server/auth
 import server/db { Tx }
@@ -6,6 +9,7 @@ import server/db_group
 import server/row
 import ./access
 import ./ledger { Ledger, NewTransfer, Transfer }
+import ./ledger_rules { balances_add_up }
 
 fn ledger_tables(edit stored: Ledger, edit tables: db_group.Tables) {
   tables.required_row("pool (manager_id, id)", edit stored.pool)
@@ -16,6 +20,15 @@ fn ledger_key(manager: auth.Owner, pool_id: Int) -> db_group.Key {
   db_group.owned_tables(access.writable_pools(manager))
     .with_table(access.writable_parties(manager))
     .key(["{pool_id}"])
+}
+
+// A change that saves no transfer. The claims are proved for each `change` in the program.
+fn amend(edit stored: Ledger, clock: Moment, change: pure fn(edit Ledger) fails error.Error) {
+  claim every saved: List<Transfer> {
+    if succeeds and balances_add_up(old stored, saved) { balances_add_up(stored, saved) }
+  }
+
+  stored.revise(clock, change)
 }
 
 // Returns the ledger as it's now stored. Fails with 404 unless the pool is the manager's.
@@ -33,7 +46,7 @@ pub fn update(
     Ledger {},
     ledger_tables,
     Ledger.sums_to_zero,
-    stored => stored.revise(clock, change),
+    stored => amend(edit stored, clock, change),
   )
 
   saved
@@ -41,6 +54,29 @@ pub fn update(
 
 // A pool's transfers pile up, so a change loads only the new one, under the pool's lock.
 data Posting { ledger: Ledger = Ledger {}, transfer: Transfer? = none }
+
+fn Posting.post(edit self, clock: Moment, new: NewTransfer) {
+  // What's saved is what the manager reported.
+  claim if succeeds {
+    @transfer is some(added)
+      and added.from_id == new.from_id
+      and added.to_id == new.to_id
+      and added.pallets == new.pallets
+      and added.exchanged_at == (new.exchanged_at else @ledger.pool.changed_at)
+  }
+
+  claim every saved: List<Transfer> {
+    if succeeds and balances_add_up(old @ledger, saved) and @transfer is some(added) {
+      balances_add_up(@ledger, saved + [added])
+    }
+  }
+
+  // A saved transfer is never replaced.
+  claim if succeeds { old @transfer is none }
+
+  if @transfer is not none { panic("a new transfer's id is unused") }
+  @transfer = @ledger.revise(clock, stored => stored.record(new))
+}
 
 fn transfer_tables(edit transfer: Transfer?, edit tables: db_group.Tables) {
   tables.lock_by(["manager_id", "pool_id"])
@@ -62,9 +98,7 @@ pub fn record(edit tx: Tx, manager: auth.Owner, pool_id: Int, new: NewTransfer) 
       groups.add(pool_key, edit posting.ledger, ledger_tables, Ledger.sums_to_zero)
       groups.add(transfer_key, edit posting.transfer, transfer_tables, _ => true)
     },
-    posting => {
-      posting.transfer = posting.ledger.revise(clock, stored => stored.record(new))
-    },
+    posting => posting.post(clock, new),
   )
 
   (id, saved.transfer else panic("the transfer has just been saved"))

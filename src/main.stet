@@ -8,6 +8,8 @@
 //   every change raises that.
 // - A pool's balances don't sum to zero. `Ledger.revise` claims that every change keeps the sum,
 //   and the database checks it at each commit.
+// - A saved balance isn't what the saved transfers add up to. Every write goes through one of two
+//   functions in ledger_store.stet that claim it, and the database won't change a saved transfer.
 // - A manager sees or changes another's pool. A statement can only name a table through
 //   access.stet, which limits it to one manager's rows.
 

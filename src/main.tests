@@ -7,6 +7,7 @@ import sql
 import tasks
 import server/access_test { Customer }
 import server/db { Schema }
+import server/db_rules
 import server/request_search
 import server/scenarios {
   Reply, TestClient, anonymous, as_user, becomes_true, day, kill, move_clock, start, wait,
@@ -21,7 +22,20 @@ const admin_token: Str = "the admin's token for tests"
 with Keys, KeyChecks =
   FakeKeys.with_keys([("DATABASE_URL", "".bytes), ("ADMIN_TOKEN", admin_token.bytes)])
 
-fn with_server(scene: fn()) { test_db.run(main, database.Migrations.steps, scene) }
+// The proofs stop at what's handed to the database, so in every scene these check the rows at each
+// commit. They read all of a party's transfers for each write, which is too slow for production.
+const audits: List<db.Step> = [
+  db_rules.always(
+    "balance_adds_up",
+    "party",
+    """
+      balance = (select coalesce(sum(pallets), 0) from transfer where from_id = party.id)
+        - (select coalesce(sum(pallets), 0) from transfer where to_id = party.id)
+      """,
+  ),
+]
+
+fn with_server(scene: fn()) { test_db.run(main, database.Migrations.steps + audits, scene) }
 
 fn with_token(name: Str, token: Str) -> TestClient {
   as_user(name).with_header("authorization", "Bearer {token}")
@@ -350,8 +364,29 @@ test "a plan is kept until its own pool changes" {
   })
 }
 
-test "the database refuses balances that don't sum to zero" {
+// This has only the rules that a production database has.
+fn with_unaudited_server(scene: fn()) { test_db.run(main, database.Migrations.steps, scene) }
+
+test "the database refuses to change a saved transfer" {
+  with_unaudited_server(() => {
+    pool = add_pool(add_manager("ann"))
+    _ = pool.transfer(pool.add_carrier("Swift"), pool.add_carrier("Rapid"), 5)
+    expect behind_its_back("update transfer set pallets = 6") fails error.Error { status: 500, .. }
+    expect behind_its_back("delete from transfer") fails error.Error { status: 500, .. }
+    expect pool.transfers().map(transfer => transfer.pallets) == [5]
+  })
+}
+
+test "the tests' audit notices balances that sum to zero but don't follow from the transfers" {
   with_server(() => {
+    pool = add_pool(add_manager("ann"))
+    _ = pool.transfer(pool.add_carrier("Swift"), pool.add_carrier("Rapid"), 5)
+    expect behind_its_back("update party set balance = 0") fails error.Error { status: 500, .. }
+  })
+}
+
+test "the database refuses balances that don't sum to zero" {
+  with_unaudited_server(() => {
     pool = add_pool(add_manager("ann"))
     _ = pool.add_carrier("Swift")
     expect behind_its_back("update party set balance = 1") fails error.Error { status: 500, .. }
