@@ -62,6 +62,15 @@ pub fn Ledger.revise<T: Owned>(
     @pool.changed_at > old @pool.changed_at and @pool.changed_at >= clock
   }
 
+  // No party is removed or renamed, and a depot never becomes a carrier, whose stock has no floor.
+  claim every id: Int {
+    if succeeds and (old @parties).get(id) is some(before) {
+      @parties.get(id) is some(after)
+        and after.name == before.name
+        and (after.stock is none) == (before.stock is none)
+    }
+  }
+
   now = max(clock, @pool.changed_at + 1us)
   if now == @pool.changed_at { panic("the pool's last change is at the very end of time") }
 
@@ -90,6 +99,13 @@ pub fn Ledger.add_party(edit self, name: Str, stock: Stock?) {
 // Replaces a depot's stock with what has just been counted on its yard.
 pub fn Ledger.count_yard(edit self, depot_id: Int, stock: Stock) {
   claim every id: Int { @balance_of(id) == (old self).balance_of(id) }
+  claim every id: Int { id == depot_id or @parties.get(id) == (old @parties).get(id) }
+  claim succeeds == ((old @parties).get(depot_id)?.stock is not none)
+  claim if succeeds {
+    @parties.get(depot_id) is some(depot)
+      and depot.stock == stock
+      and depot.counted_at == @pool.changed_at
+  }
 
   edit depot = @parties.get(depot_id) else fail error.not_found()
   if depot.kind() != :depot {
@@ -110,6 +126,15 @@ pub fn Ledger.record(edit self, new: NewTransfer) -> Transfer {
   }
 
   claim if not (old @parties).has(new.from_id) or not (old @parties).has(new.to_id) { fails }
+
+  // A fair transfer is accepted, and no other is.
+  spec now = (old @pool).changed_at
+  spec at = new.exchanged_at else now
+  claim succeeds
+    == (at <= now
+      and new.from_id != new.to_id
+      and (old self).has_room(new.from_id, -new.pallets, at)
+      and (old self).has_room(new.to_id, new.pallets, at))
 
   NewTransfer { from_id, to_id, pallets, .. } = new
   exchanged_at = new.exchanged_at else @pool.changed_at
@@ -134,6 +159,16 @@ spec fn credit(transfer: Transfer, id: Int) -> Int {
   } else {
     0
   }
+}
+
+// The party is in the pool, and its balance and stock would stay in range after it got `pallets`.
+spec fn Ledger.has_room(self, id: Int, pallets: Int, at: Moment) -> Bool {
+  party = @parties.get(id) else return false
+  if not -1_000_000_000 <= party.balance - pallets <= 1_000_000_000 { return false }
+
+  stock = party.stock else return true
+  counted_at = party.counted_at else return true
+  at < counted_at or 0 <= stock + pallets <= 1_000_000_000
 }
 
 // A transfer with an outsider would have only one side in the pool, and break its zero sum.

@@ -15,3 +15,31 @@ pub spec fn balances_add_up(ledger: Ledger, transfers: [Transfer]) -> Bool {
     (ledger.parties.get(id)?.balance else 0) == -transfers.sum(transfer => received(transfer, id))
   }
 }
+
+// Nothing is dated after the pool's latest change. So the next count comes after every transfer,
+// and the next transfer comes after every count unless it's a late one.
+pub spec fn is_all_in_the_past(ledger: Ledger, transfers: [Transfer]) -> Bool {
+  (every transfer in transfers { transfer.exchanged_at <= ledger.pool.changed_at })
+    and every id: Int {
+      if ledger.parties.get(id) is some(party) and party.counted_at is some(counted_at) {
+        counted_at <= ledger.pool.changed_at
+      }
+    }
+}
+
+// A depot's stock is the `count` of its yard at `counted_at`, moved by each transfer from then on.
+pub spec fn stock_adds_up(
+  ledger: Ledger,
+  transfers: [Transfer],
+  id: Int,
+  count: Int,
+  counted_at: Moment,
+) -> Bool {
+  ledger.parties.get(id) is some(depot)
+    and depot.counted_at == counted_at
+    and depot.stock is some(stock)
+    and stock
+      == count + transfers.sum(transfer => {
+        if transfer.exchanged_at >= counted_at { received(transfer, id) } else { 0 }
+      })
+}

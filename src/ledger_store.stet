@@ -9,7 +9,7 @@ import server/db_group
 import server/row
 import ./access
 import ./ledger { Ledger, NewTransfer, Transfer }
-import ./ledger_rules { balances_add_up }
+import ./ledger_rules { balances_add_up, is_all_in_the_past, stock_adds_up }
 
 fn ledger_tables(edit stored: Ledger, edit tables: db_group.Tables) {
   tables.required_row("pool (manager_id, id)", edit stored.pool)
@@ -26,6 +26,21 @@ fn ledger_key(manager: auth.Owner, pool_id: Int) -> db_group.Key {
 fn amend(edit stored: Ledger, clock: Moment, change: pure fn(edit Ledger) fails error.Error) {
   claim every saved: List<Transfer> {
     if succeeds and balances_add_up(old stored, saved) { balances_add_up(stored, saved) }
+  }
+
+  claim every saved: List<Transfer> {
+    if succeeds and is_all_in_the_past(old stored, saved) { is_all_in_the_past(stored, saved) }
+  }
+
+  // A stock is either left alone or counted afresh, and no saved transfer comes after that count.
+  claim every saved: List<Transfer>, id: Int {
+    if succeeds
+        and is_all_in_the_past(old stored, saved)
+        and stored.parties.get(id) is some(depot)
+        and depot.stock is some(stock) {
+      (old stored).parties.get(id) == depot
+        or stock_adds_up(stored, saved, id, stock, stored.pool.changed_at)
+    }
   }
 
   stored.revise(clock, change)
@@ -69,6 +84,30 @@ fn Posting.post(edit self, clock: Moment, new: NewTransfer) {
     if succeeds and balances_add_up(old @ledger, saved) and @transfer is some(added) {
       balances_add_up(@ledger, saved + [added])
     }
+  }
+
+  claim every saved: List<Transfer> {
+    if succeeds and is_all_in_the_past(old @ledger, saved) and @transfer is some(added) {
+      is_all_in_the_past(@ledger, saved + [added])
+    }
+  }
+
+  claim every saved: List<Transfer>, id: Int, count: Int, counted_at: Moment {
+    if succeeds
+        and stock_adds_up(old @ledger, saved, id, count, counted_at)
+        and @transfer is some(added) {
+      stock_adds_up(@ledger, saved + [added], id, count, counted_at)
+    }
+  }
+
+  // Pallets that leave a yard now are never still in its stock, where a plan could ask for them.
+  claim if succeeds
+      and new.exchanged_at is none
+      and is_all_in_the_past(old @ledger, [])
+      and (old @ledger).parties.get(new.from_id) is some(giver)
+      and giver.counted_at is not none
+      and giver.stock is some(held) {
+    @ledger.parties.get(new.from_id)?.stock is some(left) and left == held - new.pallets
   }
 
   // A saved transfer is never replaced.

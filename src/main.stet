@@ -10,6 +10,8 @@
 //   and the database checks it at each commit.
 // - A saved balance isn't what the saved transfers add up to. Every write goes through one of two
 //   functions in ledger_store.stet that claim it, and the database won't change a saved transfer.
+// - A depot's stock isn't its last count moved by the transfers since. Those two claim that too,
+//   which holds because `Ledger.revise` dates each change after the last.
 // - A manager sees or changes another's pool. A statement can only name a table through
 //   access.stet, which limits it to one manager's rows.
 

@@ -33,6 +33,15 @@ const audits: List<db.Step> = [
         - (select coalesce(sum(pallets), 0) from transfer where to_id = party.id)
       """,
   ),
+  db_rules.on_update(
+    "count_follows_transfers",
+    "party",
+    """
+      new.counted_at is not distinct from old.counted_at
+        or new.counted_at > old.counted_at and not exists (
+          select from transfer where new.id in (from_id, to_id) and exchanged_at >= new.counted_at)
+      """,
+  ),
 ]
 
 fn with_server(scene: fn()) { test_db.run(main, database.Migrations.steps + audits, scene) }
