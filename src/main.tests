@@ -451,6 +451,104 @@ test "there's no download of a plan that's out of date or can't be carried out" 
   })
 }
 
+// Parties 1 and 2 are depots, and 3 and 4 are carriers.
+type PartyId = Int where 1 <= it <= 4
+type DepotId = Int where 1 <= it <= 2
+type FewPallets = Int where 1 <= it <= 6
+type HoursLate = Int where 0 <= it <= 3
+
+type Action =
+  | hand_over(from_id: PartyId, to_id: PartyId, pallets: FewPallets, hours_late: HoursLate)
+  | count(depot_id: DepotId, stock: FewPallets)
+  | restart
+
+// A model that keeps no totals. It works each one out from all that has been reported.
+data Diary { transfers: List<ListedTransfer> = [], counts: Map<Int, (Int, Moment)> = Map() }
+
+fn Diary.received(self, id: Int, since: Moment = Moment.epoch()) -> Int {
+  recent = @transfers.filter(transfer => transfer.exchanged_at >= since)
+  recent.filter(transfer => transfer.to_id == id).sum(transfer => transfer.pallets)
+    - recent.filter(transfer => transfer.from_id == id).sum(transfer => transfer.pallets)
+}
+
+fn Diary.stock(self, id: Int) -> Int? {
+  (count, counted_at) = try @counts.get(id)
+  count + @received(id, counted_at)
+}
+
+const model_names: List<Text> = ["Leeds", "York", "Swift", "=Rapid"]
+
+fn id_named(cell: Str) -> Int {
+  1 + (model_names.find(csv.unescape_formula(cell)) else panic("no party has that name"))
+}
+
+// Sends the trucks as the CSV says, by the parties' names, and expects the JSON to say the same.
+fn expect_plan_to_settle(pool: TestPool, diary: Diary) {
+  (plan, sheet) = (pool.get("plan"), pool.get("plan.csv"))
+  short = [1, 2].filter(id => (diary.stock(id) else 0) < diary.received(id))
+  if not short.is_empty() {
+    expect plan.status() == 409 and sheet.status() == 409 and sheet.body == plan.body
+    expect List.filled_by(plan.int_at("depots.size"), i => plan.int_at("depots.{i}.id")) == short
+    return
+  }
+
+  var after = copy diary
+  rows = csv.rows(sheet.body, ',')[1..]
+  expect plan.int_at("movements.size") == rows.size
+  for i, row in rows {
+    (from_id, to_id) = (id_named(row[1]), id_named(row[2]))
+    pallets = row[3].to_int() else panic("pallets are a number")
+    expect row[0] == "{i + 1}"
+    expect ["step", "from_id", "to_id", "pallets"].map(key => plan.int_at("movements.{i}.{key}"))
+      == [i + 1, from_id, to_id, pallets]
+
+    after.transfers.push(ListedTransfer { from_id, to_id, pallets, exchanged_at: Clock.now() })
+    expect (after.stock(from_id) else 0) >= 0
+  }
+
+  expect [1, 2, 3, 4].all(id => after.received(id) == 0)
+}
+
+test "the server agrees with a plain diary of transfers and counts" (actions: [Action; 10]) {
+  set_time_limit(5m)
+  with_server(() => {
+    pool = add_pool(add_manager("ann"))
+    var diary = Diary {}
+    for name in model_names[..2] { diary.counts[pool.add_depot(name, 4)] = (4, Clock.now()) }
+    for name in model_names[2..] { _ = pool.add_carrier(name) }
+
+    for action in actions {
+      wait(1h)
+      match action {
+        :hand_over(from_id, to_id, pallets, hours_late) => {
+          // A late transfer falls between two earlier actions.
+          exchanged_at = Clock.now() - if hours_late == 0 { 0s } else { 1h * hours_late - 30m }
+          at: Text? = if hours_late == 0 { none } else { "{exchanged_at}" }
+          status = pool.transfer(from_id, to_id, pallets, at).status()
+
+          var after = copy diary
+          after.transfers.push(ListedTransfer { from_id, to_id, pallets, exchanged_at })
+          is_overdrawn = (after.stock(from_id) else 0) < 0
+          expect status == if from_id == to_id { 400 } else if is_overdrawn { 409 } else { 201 }
+          if status == 201 { diary = after }
+        }
+        :count(depot_id, stock) => {
+          expect pool.count_yard(depot_id, stock).status() == 200
+          diary.counts[depot_id] = (stock, Clock.now())
+        }
+        :restart => {
+          kill()
+          start([])
+        }
+      }
+
+      expect pool.parties().map(party => (party.balance, party.stock))
+        == [1, 2, 3, 4].map(id => (-diary.received(id), diary.stock(id)))
+      expect_plan_to_settle(pool, diary)
+    }
+  })
+}
+
 fn set_up_manager(name: Str) -> Customer {
   pool = add_pool(add_manager(name), name)
   (depot, carrier) = (pool.add_depot("{name} depot", 3), pool.add_carrier("{name} carrier"))
