@@ -45,6 +45,15 @@ pub data Ledger { pool: Pool = Pool {}, parties: Map<Int, Party> = Map() }
 
 pub fn Ledger.sums_to_zero(self) -> Bool { maps.sum(@parties, party => party.balance) == 0 }
 
+// The CSV has only names, so two parties that shared one would be sent each other's trucks.
+spec fn Ledger.names_differ(self) -> Bool {
+  every a: Int, b: Int {
+    if a != b and @parties.get(a) is some(one) and @parties.get(b) is some(other) {
+      one.name != other.name
+    }
+  }
+}
+
 // Every saved change goes through here, so these claims are proved for each `change` in the
 // program.
 //
@@ -71,6 +80,8 @@ pub fn Ledger.revise<T: Owned>(
     }
   }
 
+  claim if succeeds and (old self).names_differ() { @names_differ() }
+
   now = max(clock, @pool.changed_at + 1us)
   if now == @pool.changed_at { panic("the pool's last change is at the very end of time") }
 
@@ -82,6 +93,10 @@ pub fn Ledger.revise<T: Owned>(
 // Adds a depot if there's a `stock`, and otherwise a carrier.
 pub fn Ledger.add_party(edit self, name: Str, stock: Stock?) {
   claim every id: Int { @balance_of(id) == (old self).balance_of(id) }
+  claim if succeeds {
+    @parties.size == old @parties.size + 1
+      and any _, party in @parties { party.name == name and party.stock == stock }
+  }
 
   if @parties.size >= max_parties {
     fail error.conflict("the pool has as many parties as it may", code: "pool_full")

@@ -3,7 +3,8 @@
 //
 // What must never happen, and what stops it:
 // - A plan leaves a balance unsettled, overdraws a depot or has too many movements.
-//   `settlement.plan` has a claim against each.
+//   `settlement.plan` has a claim against each, and `plan_view.outcome` repeats them for the ids
+//   and names that people see.
 // - A stale plan is shown. Plans are cached by the pool's revision, and `Ledger.revise` claims that
 //   every change raises that.
 // - A pool's balances don't sum to zero. `Ledger.revise` claims that every change keeps the sum,

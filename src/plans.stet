@@ -1,5 +1,4 @@
 // The routes for a pool's settlement plan.
-import csv
 import error
 import json { Json }
 import server/auth
@@ -8,9 +7,9 @@ import server/db { Tx }
 import server/http { SignedIn }
 import server/sheets
 import server/verbs { Verbs }
-import ./parties { StoredParty }
+import ./parties
+import ./plan_view { Outcome, Shortfall }
 import ./pools
-import ./settlement
 
 pub fn add_routes(edit router: http.Router<Text>) {
   // The search for the fewest movements can take 200 ms, which is too near the usual limit.
@@ -19,13 +18,6 @@ pub fn add_routes(edit router: http.Router<Text>) {
     group.query("GET /pools/:pool_id/plan.csv", download_plan)
   })
 }
-
-data MovementView { step: Int, from_id: Int, from: Text, to_id: Int, to: Text, pallets: Int }
-data PlanView is Json { revision: Int, is_shortest: Bool, movements: List<MovementView> }
-data Shortfall { id: Int, name: Text, short_by: Int }
-
-type Outcome = ready(PlanView) | short(List<Shortfall>)
-Outcome is Json
 
 // The revision is part of the cache's key, so a change to the pool ends its entry on every copy of
 // the server, and a change to the manager's other pools doesn't. The `ttl` only frees memory.
@@ -36,39 +28,8 @@ PlanOf is cached.Question<auth.Owner> {
   ttl = 24h
   ends_at_changes = false
   fn answer(self, manager: auth.Owner, edit tx: Tx) -> Outcome {
-    outcome(parties.in_pool(edit tx, manager, @pool_id), @revision)
+    plan_view.outcome(parties.in_pool(edit tx, manager, @pool_id), @revision)
   }
-}
-
-fn outcome(rows: [StoredParty], revision: Int) -> Outcome {
-  plan = settlement.plan(rows.map(row => row.party)) catch settlement.NotEnoughStock {} {
-    return :short(shortfalls(rows))
-  }
-
-  var movements = List<MovementView>()
-  for index, movement in plan.movements {
-    (from, to) = (rows[movement.from], rows[movement.to])
-    movements.push(MovementView {
-      step: index + 1,
-      from_id: from.id,
-      from: from.party.name,
-      to_id: to.id,
-      to: to.party.name,
-      pallets: movement.pallets,
-    })
-  }
-
-  :ready(PlanView { revision, is_shortest: plan.is_shortest, movements })
-}
-
-fn shortfalls(rows: [StoredParty]) -> List<Shortfall> {
-  rows
-    .map(row => Shortfall {
-      id: row.id,
-      name: row.party.name,
-      short_by: settlement.shortfall(row.party),
-    })
-    .filter(depot => depot.short_by > 0)
 }
 
 data NoPlan is Json { error: Text, code: Text, depots: List<Shortfall> }
@@ -107,17 +68,8 @@ fn download_plan(
   }
 
   match cached.get(edit tx, manager.owner(), PlanOf { pool_id, revision }) {
-    :ready(plan) => sheets.download("pool-{pool_id}-plan-{revision}.csv", dispatch_sheet(plan))
+    :ready(plan) =>
+      sheets.download("pool-{pool_id}-plan-{revision}.csv", plan_view.dispatch_sheet(plan))
     :short(depots) => no_plan(depots)
   }
-}
-
-fn dispatch_sheet(plan: PlanView) -> csv.Writer {
-  var sheet = csv.Writer.for_people(',', [:general, :words, :words, :general])
-  sheet.write_row(["step", "from", "to", "pallets"])
-  for movement in plan.movements {
-    sheet.write_row(["{movement.step}", movement.from, movement.to, "{movement.pallets}"])
-  }
-
-  sheet
 }
