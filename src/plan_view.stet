@@ -132,12 +132,43 @@ fn shortfalls(rows: [StoredParty]) -> List<Shortfall> {
     .filter(depot => depot.short_by > 0)
 }
 
+// The text is a line of headings and then a line for each movement, as that writer would quote
+// them.
+spec fn is_sheet_of(text: [u8], movements: [MovementView], writer: csv.Writer) -> Bool {
+  decreases movements.size
+
+  last = movements.last()
+    else return csv.appends_row(text, [], ["step", "from", "to", "pallets"], writer)
+  any before: List<u8> {
+    is_sheet_of(before, movements[..movements.size - 1], writer)
+      and csv.appends_row(
+        text,
+        before,
+        ["{last.step}", last.from, last.to, "{last.pallets}"],
+        writer,
+      )
+  }
+}
+
 pub fn dispatch_sheet(plan: PlanView) -> csv.Writer {
+  claim is_sheet_of(result.pending_text(), plan.movements, csv.Writer.for_people(','))
+
   var sheet = csv.Writer.for_people(',', [:general, :words, :words, :general])
   sheet.write_row(["step", "from", "to", "pallets"])
-  for movement in plan.movements {
+  for done, movement in plan.movements {
+    invariant sheet.escapes_formulas()
+      and sheet.separator_byte() == ','
+      and sheet.row_ending() == :crlf
+    invariant is_sheet_of(sheet.pending_text(), plan.movements[..done], csv.Writer.for_people(','))
+
     sheet.write_row(["{movement.step}", movement.from, movement.to, "{movement.pallets}"])
   }
 
   sheet
+}
+
+// Nothing is lost or changed in the JSON that's sent, or in the JSON that the cache keeps.
+pub proof fn json_reads_back(plan: PlanView, outcome: Outcome) {
+  claim json.try_decode<PlanView>(json.encode(plan)) == plan
+  claim json.try_decode<Outcome>(json.encode(outcome)) == outcome
 }
