@@ -128,6 +128,9 @@ def check():
     _, plan = settle(token, [rng.randint(1, MAX_PALLETS) for _ in range(20)])
     assert plan["is_shortest"]
 
+    _, plan = settle(token, [rng.randint(1, MAX_PALLETS) for _ in range(21)])
+    assert not plan["is_shortest"]
+
     pool, plan = settle(token, [rng.randint(1, MAX_PALLETS) for _ in range(MAX_PARTIES)])
     assert not plan["is_shortest"]
     refusal = call(token, f"{pool}/parties", {"name": "Swift", "kind": "carrier"}, status=409)
