@@ -8,4 +8,5 @@ limits src/main.stet
   // One file says which rows a statement can reach. Plain SQL can reach any (stet doc POSTGRES).
   only src/access may use server/tables
   only src/ledger_store may use src/access.writable_parties, src/access.writable_transfers
+  only src/pools, src/ledger_store may use src/access.writable_pools
   nobody may use db.unchecked

@@ -13,6 +13,7 @@ import server/scenarios {
   Reply, TestClient, anonymous, as_user, becomes_true, day, kill, move_clock, start, wait,
 }
 import server/test_db
+import server/two_worlds
 
 with scenarios
 
@@ -565,6 +566,42 @@ fn set_up_manager(name: Str) -> Customer {
 test "each route keeps managers apart" {
   set_time_limit(5m)
   access_test.run(with_server, set_up_manager)
+}
+
+// Ids come from counters that all managers share, so each world adds the same number of rows.
+test "nothing that another manager is sent depends on what's in my pool" {
+  set_time_limit(5m)
+  two_worlds.run(with_server, worlds => {
+    (pool, other) = (add_pool(add_manager("ann")), add_pool(add_manager("bo")))
+    (leeds, swift) = (pool.add_depot("Leeds", 40), pool.add_carrier("Swift"))
+    outsiders = [other.manager, admin(), anonymous()]
+
+    _ = worlds.secretly_either(
+      owner: pool.manager,
+      outsiders,
+      () => pool.post("parties", `{"name":"York","kind":"depot","stock":7}`),
+      () => pool.post("parties", `{"name":"Rapid","kind":"carrier"}`),
+    )
+    _ = worlds.secretly_either(
+      owner: pool.manager,
+      outsiders,
+      () => pool.transfer(swift, leeds, 30),
+      () => pool.transfer(leeds, swift, 5, last_month),
+    )
+    _ = worlds.secretly(owner: pool.manager, outsiders, () => pool.count_yard(leeds, 3))
+    _ = pool.get("plan")  // so that it's in the cache
+
+    // Bo tries Ann's names and ids, in his own pool and in hers.
+    (york, rapid) = (other.add_depot("York", 9), other.add_carrier("Rapid"))
+    intruder = TestPool { manager: other.manager, path: pool.path }
+    for tried in [other, intruder] {
+      _ = tried.transfer(york, rapid, 2)
+      _ = tried.transfer(leeds, swift, 10)
+      _ = tried.count_yard(leeds, 1)
+      _ = tried.post("parties", `{"name":"York","kind":"carrier"}`)
+      for revision in [4, 5] { _ = tried.get("plan.csv?revision={revision}") }
+    }
+  })
 }
 
 test "no sequence of requests breaks a rule or gets a 500" (seed: request_search.Seed) {
