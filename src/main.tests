@@ -315,6 +315,27 @@ test "a pool's changes stay in order when the database's clock is put back" {
   })
 }
 
+test "a pool from before changes were dated goes on working" {
+  inserts: List<Sql> = [
+    "insert into pool (manager_id, name, revision) values (1, 'North', 3)",
+    """
+      insert into party (manager_id, pool_id, name, balance, stock, counted_at)
+      values (1, 1, 'Leeds', 10, 30, now()), (1, 1, 'Swift', -10, null, null)
+      """,
+    """
+      insert into transfer (manager_id, pool_id, from_id, to_id, pallets, exchanged_at)
+      values (1, 1, 1, 2, 10, now())
+      """,
+  ]
+
+  test_db.run(main, database.Migrations.steps[..9], inserts: inserts, () => {
+    pool = TestPool { manager: admin(), path: "/pools/1" }
+    move_clock(-2h)
+    expect pool.transfer(1, 2, 5).status() == 201
+    expect pool.stock(0) == 25 and pool.movements() == ["Swift>Leeds 15"]
+  })
+}
+
 test "a plan nets the transfers, a late one makes a fresh plan, and carrying that out settles the pool" {
   with_server(() => {
     pool = add_pool(add_manager("ann"))
