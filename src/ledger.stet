@@ -67,9 +67,10 @@ pub fn Ledger.revise<T: Owned>(
 ) -> T {
   claim if succeeds and (old self).sums_to_zero() { @sums_to_zero() }
   claim if succeeds { @pool.revision > old @pool.revision }
-  claim if succeeds {
-    @pool.changed_at > old @pool.changed_at and @pool.changed_at >= clock
-  }
+  claim if succeeds { @pool.changed_at > old @pool.changed_at }
+
+  // The pool's time only runs ahead of the clock by as much as it has to.
+  claim if succeeds { @pool.changed_at == max(clock, old @pool.changed_at + 1us) }
 
   // No party is removed or renamed, and a depot never becomes a carrier, whose stock has no floor.
   claim every id: Int {
