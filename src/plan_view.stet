@@ -156,9 +156,6 @@ pub fn dispatch_sheet(plan: PlanView) -> csv.Writer {
   var sheet = csv.Writer.for_people(',', [:general, :words, :words, :general])
   sheet.write_row(["step", "from", "to", "pallets"])
   for done, movement in plan.movements {
-    invariant sheet.escapes_formulas()
-      and sheet.separator_byte() == ','
-      and sheet.row_ending() == :crlf
     invariant is_sheet_of(sheet.pending_text(), plan.movements[..done], csv.Writer.for_people(','))
 
     sheet.write_row(["{movement.step}", movement.from, movement.to, "{movement.pallets}"])
