@@ -15,6 +15,8 @@
 6. **Do carriers have a stock?** SPEC.md gives one only to depots, so a carrier is taken to be able
    to hand over whatever it owes.
 7. **Can managers share a pool?** Here a pool belongs to the one account that made it.
+8. **Is it a secret how busy other managers are?** Here it isn't. Ids come from counters that all
+   managers share, so their gaps show how many pools, parties and transfers others have added.
 
 ## Rules that must always hold
 1. Once the trucks have made a plan's movements, nobody owes or is owed a pallet.
@@ -23,6 +25,7 @@
 4. A pool's balances always sum to zero, and each is just what the party's transfers add up to.
 5. I'm never shown a plan that leaves out a transfer or a yard count that I've recorded.
 6. No other manager can see or change my pools.
+7. A depot's stock is its last count, moved by just the transfers dated at or after that count.
 
 ## Other rules
 - A transfer with no `exchanged_at` took place now. One in the future is refused, and one at the very
