@@ -82,6 +82,12 @@ pub fn outcome(rows: [StoredParty], revision: Int) -> Outcome {
     }
   }
 
+  claim if are_distinct(rows) and result is :ready(shown) {
+    every movement in shown.movements {
+      movement.from_id != movement.to_id and movement.from != movement.to
+    }
+  }
+
   // Whichever of the two the trucks go by, they settle everyone.
   claim if are_distinct(rows) and result is :ready(shown) {
     every row in rows {
