@@ -301,6 +301,19 @@ test "when counts and transfers race, the stock is the last count less the trans
   })
 }
 
+test "transfers that race are listed in the order that they were saved" {
+  set_time_limit(5m)
+  with_server(() => {
+    pool = add_pool(add_manager("ann"))
+    (swift, rapid) = (pool.add_carrier("Swift"), pool.add_carrier("Rapid"))
+    statuses =
+      simulate(only: [], () => tasks.map_index(5, _ => pool.transfer(swift, rapid, 1).status()))
+
+    expect statuses.all(status => status == 201)
+    expect pool.transfers().map(transfer => transfer.exchanged_at).is_sorted()
+  })
+}
+
 test "a pool's changes stay in order when the database's clock is put back" {
   with_server(() => {
     pool = add_pool(add_manager("ann"))

@@ -1,7 +1,8 @@
 #!/usr/bin/env python3
 """Fills pools through two copies of the built server at once, and carries out their plans.
 
-It also races yard counts with transfers, which a real clock and real locks can put out of order.
+It also races transfers with yard counts and with each other, since a real clock and real locks can
+put those out of order.
 """
 import csv
 import io
@@ -118,10 +119,27 @@ def race_counts_with_transfers(token, rounds):
     assert wrong == 0, f"the stock was wrong in {wrong} of {rounds} rounds"
 
 
+def race_transfers(token, count):
+    pool = f"/pools/{call(token, '/pools', {'name': 'East'})['id']}"
+    swift = call(token, f"{pool}/parties", {"name": "Swift", "kind": "carrier"})["id"]
+    rapid = call(token, f"{pool}/parties", {"name": "Rapid", "kind": "carrier"})["id"]
+    body = {"from_id": swift, "to_id": rapid, "pallets": 1}
+    recorded = at_once(lambda i: call(token, f"{pool}/transfers", body, copy=i), count)
+    recorded.sort(key=lambda transfer: datetime.fromisoformat(transfer["exchanged_at"]))
+
+    listed, page = [], {"next": ""}
+    while "next" in page:
+        page = call(token, f"{pool}/transfers?after={page['next']}")
+        listed += page["items"]
+    misplaced = sum(one != other for one, other in zip(listed, recorded, strict=True))
+    assert misplaced == 0, f"{misplaced} of {count} transfers were listed out of order"
+
+
 def check():
     account = call(ADMIN_TOKEN, "/accounts", {"name": "ann", "role": "manager"})
     token = call(ADMIN_TOKEN, f"/accounts/{account['id']}/token", {})["token"]
     race_counts_with_transfers(token, 300)
+    race_transfers(token, 400)
     rng = random.Random(1)
 
     # Large amounts leave few groups that sum to zero, so each search runs for as long as it may.
