@@ -43,6 +43,12 @@ const audits: List<db.Step> = [
           select from transfer where new.id in (from_id, to_id) and exchanged_at >= new.counted_at)
       """,
   ),
+  // The list is paged by id, so nothing may be saved behind a transfer that can already be read.
+  db_rules.on_insert(
+    "transfer_is_listed_last",
+    "transfer",
+    "not exists (select from transfer where pool_id = new.pool_id and id > new.id)",
+  ),
 ]
 
 fn with_server(scene: fn()) { test_db.run(main, database.Migrations.steps + audits, scene) }
