@@ -6,7 +6,6 @@ import error
 import server/auth
 import server/db { Tx }
 import server/db_group
-import server/row
 import ./access
 import ./ledger { Ledger, NewTransfer, Transfer }
 import ./ledger_rules { balances_add_up, is_all_in_the_past, stock_adds_up }
@@ -53,7 +52,7 @@ pub fn update(
   pool_id: Int,
   change: pure fn(edit Ledger) fails error.Error,
 ) -> Ledger {
-  clock = read_clock(edit tx)
+  clock = begin_change(edit tx, manager, pool_id)
   key = ledger_key(manager, pool_id)
   (_, saved) = db_group.update(
     edit tx,
@@ -124,7 +123,9 @@ fn transfer_tables(edit transfer: Transfer?, edit tables: db_group.Tables) {
 
 // Saves a transfer together with the balances that it moves, and returns it with its id.
 pub fn record(edit tx: Tx, manager: auth.Owner, pool_id: Int, new: NewTransfer) -> (Int, Transfer) {
-  clock = read_clock(edit tx)
+  clock = begin_change(edit tx, manager, pool_id)
+
+  // The pool is locked by now, so its transfers' ids are in the order that they're saved.
   id = db_group.next_id(edit tx, "transfer (id)")
   pool_key = ledger_key(manager, pool_id)
   transfer_key =
@@ -143,5 +144,13 @@ pub fn record(edit tx: Tx, manager: auth.Owner, pool_id: Int, new: NewTransfer) 
   (id, saved.transfer else panic("the transfer has just been saved"))
 }
 
-// The database's clock, which all copies of the server share. It says when the transaction began.
-fn read_clock(edit tx: Tx) -> Moment { row.required(tx.one<Moment>("select now()")) }
+// Locks the pool's row, or fails with 404. Every change does this before it takes its group's lock,
+// so that two can't deadlock. Returns the time when the transaction began, by the database's clock,
+// which all copies of the server share.
+fn begin_change(edit tx: Tx, manager: auth.Owner, pool_id: Int) -> Moment {
+  error.found(
+    tx.one<Moment>(
+      "select now() from {access.writable_pools(manager)} where id = {pool_id} for no key update"
+    )
+  )
+}

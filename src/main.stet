@@ -13,6 +13,8 @@
 //   functions in ledger_store.stet that claim it, and the database won't change a saved transfer.
 // - A depot's stock isn't its last count moved by the transfers since. Those two claim that too,
 //   which holds because `Ledger.revise` dates each change after the last.
+// - A transfer is listed before one that was saved earlier. `ledger_store.record` takes its id
+//   under the pool's lock, and the tests' database checks that at each commit.
 // - A manager sees or changes another's pool. A statement can only name a table through
 //   access.stet, which limits it to one manager's rows.
 
