@@ -414,6 +414,52 @@ test "a plan is kept until its own pool changes" {
   })
 }
 
+fn back_up() {
+  behind_its_back("""
+    do $$ begin
+      drop table if exists old_pool, old_party, old_transfer;
+      create table old_pool as select * from pool;
+      create table old_party as select * from party;
+      create table old_transfer as select * from transfer;
+    end $$
+    """)
+}
+
+// Loses the changes since `back_up` while the server runs, as a restore or a failover can.
+fn restore() {
+  behind_its_back("""
+    do $$ begin
+      alter table pool disable trigger user;
+      alter table party disable trigger user;
+      alter table transfer disable trigger user;
+      delete from transfer;
+      delete from party;
+      delete from pool;
+      insert into pool select * from old_pool;
+      insert into party select * from old_party;
+      insert into transfer select * from old_transfer;
+      alter table pool enable trigger user;
+      alter table party enable trigger user;
+      alter table transfer enable trigger user;
+    end $$
+    """)
+}
+
+test "a plan isn't kept for a transfer that the database has lost" {
+  with_server(() => {
+    pool = add_pool(add_manager("ann"))
+    (swift, rapid) = (pool.add_carrier("Swift"), pool.add_carrier("Rapid"))
+    back_up()
+    _ = pool.transfer(swift, rapid, 100)
+    expect pool.movements() == ["Rapid>Swift 100"]
+
+    restore()
+    _ = pool.transfer(rapid, swift, 30)
+    expect pool.balances() == [-30, 30]
+    expect pool.movements() == ["Swift>Rapid 30"]
+  })
+}
+
 // This has only the rules that a production database has.
 fn with_unaudited_server(scene: fn()) { test_db.run(main, database.Migrations.steps, scene) }
 
