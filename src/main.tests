@@ -548,6 +548,7 @@ type Action =
   | hand_over(from_id: PartyId, to_id: PartyId, pallets: FewPallets, hours_late: HoursLate)
   | count(depot_id: DepotId, stock: FewPallets)
   | restart
+  | lose_last_change
 
 // A model that keeps no totals. It works each one out from all that has been reported.
 data Diary { transfers: List<ListedTransfer> = [], counts: Map<Int, (Int, Moment)> = Map() }
@@ -596,7 +597,7 @@ fn expect_plan_to_settle(pool: TestPool, diary: Diary) {
   expect [1, 2, 3, 4].all(id => after.received(id) == 0)
 }
 
-test "the server agrees with a plain diary of transfers and counts" (actions: [Action; 10]) {
+test "the server agrees with a plain diary of transfers and counts" (actions: [Action; 12]) {
   set_time_limit(5m)
   with_server(() => {
     pool = add_pool(add_manager("ann"))
@@ -604,8 +605,15 @@ test "the server agrees with a plain diary of transfers and counts" (actions: [A
     for name in model_names[..2] { diary.counts[pool.add_depot(name, 4)] = (4, Clock.now()) }
     for name in model_names[2..] { _ = pool.add_carrier(name) }
 
+    back_up()
+    var backed_up = copy diary
     for action in actions {
       wait(1h)
+      if action is :hand_over(_, _, _, _) | :count(_, _) {
+        back_up()
+        backed_up = diary
+      }
+
       match action {
         :hand_over(from_id, to_id, pallets, hours_late) => {
           // A late transfer falls between two earlier actions.
@@ -626,6 +634,10 @@ test "the server agrees with a plain diary of transfers and counts" (actions: [A
         :restart => {
           kill()
           start([])
+        }
+        :lose_last_change => {
+          restore()
+          diary = backed_up
         }
       }
 
