@@ -5,8 +5,8 @@
 // - A plan leaves a balance unsettled, overdraws a depot or has too many movements.
 //   `settlement.plan` has a claim against each, and `plan_view.outcome` repeats them for the ids
 //   and names that people see.
-// - A stale plan is shown. Plans are cached by the pool's revision, and `Ledger.revise` claims that
-//   every change raises that.
+// - A stale plan is shown. Plans are cached by the pool's revision and the time of its last
+//   change, and `Ledger.revise` claims that every change raises both.
 // - A pool's balances don't sum to zero. `Ledger.revise` claims that every change keeps the sum,
 //   and the database checks it at each commit.
 // - A saved balance isn't what the saved transfers add up to. Every write goes through one of two

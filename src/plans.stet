@@ -1,15 +1,16 @@
 // The routes for a pool's settlement plan.
 import error
 import json { Json }
+import sql { Row }
 import server/auth
 import server/cached
 import server/db { Tx }
 import server/http { SignedIn }
 import server/sheets
 import server/verbs { Verbs }
+import ./access
 import ./parties
 import ./plan_view { Outcome, Shortfall }
-import ./pools
 
 pub fn add_routes(edit router: http.Router<Text>) {
   // The search for the fewest movements can take 200 ms, which is too near the usual limit.
@@ -20,8 +21,9 @@ pub fn add_routes(edit router: http.Router<Text>) {
 }
 
 // The revision is part of the cache's key, so a change to the pool ends its entry on every copy of
-// the server, and a change to the manager's other pools doesn't. The `ttl` only frees memory.
-data PlanOf is Json { pool_id: Int, revision: Int }
+// the server, and a change to the manager's other pools doesn't. So is the time of that change,
+// since a database that's restored gives out the same revisions again. The `ttl` only frees memory.
+data PlanOf is Json, Row { pool_id: Int, revision: Int, changed_at: Moment }
 
 PlanOf is cached.Question<auth.Owner> {
   name = "settlement_plans"
@@ -30,6 +32,15 @@ PlanOf is cached.Question<auth.Owner> {
   fn answer(self, manager: auth.Owner, edit tx: Tx) -> Outcome {
     plan_view.outcome(parties.in_pool(edit tx, manager, @pool_id), @revision)
   }
+}
+
+// Someone else's pool gets 404, as if it didn't exist.
+fn current_plan(edit tx: Tx, manager: auth.Owner, pool_id: Int) -> PlanOf {
+  error.found(
+    tx.one<PlanOf>(
+      "select id as pool_id, revision, changed_at from {access.pools(manager)} where id = {pool_id}"
+    )
+  )
 }
 
 data NoPlan is Json { error: Text, code: Text, depots: List<Shortfall> }
@@ -44,8 +55,8 @@ fn no_plan(depots: [Shortfall]) -> http.Response {
 
 // A `query` reads one snapshot, so the parties are those of the revision.
 fn show_plan(manager: SignedIn<Text>, edit tx: Tx, pool_id: Int) -> http.Response {
-  revision = pools.find(edit tx, manager.owner(), pool_id).revision
-  match cached.get(edit tx, manager.owner(), PlanOf { pool_id, revision }) {
+  current = current_plan(edit tx, manager.owner(), pool_id)
+  match cached.get(edit tx, manager.owner(), current) {
     :ready(plan) => http.json(200, json.encode(plan))
     :short(depots) => no_plan(depots)
   }
@@ -62,14 +73,14 @@ fn download_plan(
   pool_id: Int,
   reviewed: Reviewed,
 ) -> http.Response {
-  revision = pools.find(edit tx, manager.owner(), pool_id).revision
-  if reviewed.revision is some(wanted) and wanted != revision {
+  current = current_plan(edit tx, manager.owner(), pool_id)
+  if reviewed.revision is some(wanted) and wanted != current.revision {
     fail error.conflict("the pool has changed, so review its new plan", code: "stale_plan")
   }
 
-  match cached.get(edit tx, manager.owner(), PlanOf { pool_id, revision }) {
+  match cached.get(edit tx, manager.owner(), current) {
     :ready(plan) =>
-      sheets.download("pool-{pool_id}-plan-{revision}.csv", plan_view.dispatch_sheet(plan))
+      sheets.download("pool-{pool_id}-plan-{plan.revision}.csv", plan_view.dispatch_sheet(plan))
     :short(depots) => no_plan(depots)
   }
 }
