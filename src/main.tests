@@ -125,6 +125,25 @@ test "only staff hand out tokens, and a new token ends the last one" {
   })
 }
 
+test "the admin can't be given a token that ADMIN_TOKEN doesn't control" {
+  with_server(() => {
+    refusal = admin().post("/accounts/1/token", "")
+    expect refusal.status() == 409 and refusal.text_at("code") == "token_is_a_setting"
+  })
+}
+
+test "a token that an earlier build stored for the admin no longer works" {
+  token = "7f23e84c5c03e97f6e9f7a7c52fad290"
+  inserts: List<Sql> = [
+    "update account set token_hash = sha256('7f23e84c5c03e97f6e9f7a7c52fad290') where id = 1",
+  ]
+
+  test_db.run(main, database.Migrations.steps[..12], inserts: inserts, () => {
+    expect with_token("old admin", token).get("/pools").status() == 401
+    expect admin().get("/pools").status() == 200
+  })
+}
+
 test "a pool needs a name" {
   with_server(() => {
     ann = add_manager("ann")
