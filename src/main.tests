@@ -125,6 +125,26 @@ test "only staff hand out tokens, and a new token ends the last one" {
   })
 }
 
+test "of all the tokens that an account has had, just the latest works" {
+  with_server(() => {
+    expect admin().post("/accounts", `{"name":"ann","role":"manager"}`).int_at("id") == 2
+    expect admin().post("/accounts", `{"name":"bo","role":"staff"}`).int_at("id") == 3
+
+    var tokens: List<List<Text>> = [[admin_token], [], []]
+    for id in [each(1..=3), each(1..=3), each(1..=3)] {
+      reply = admin().post("/accounts/{id}/token", "")
+      if reply.status() == 201 { tokens[id - 1].push(reply.text_at("token")) }
+
+      for had in tokens {
+        for i, token in had {
+          status = with_token("holder", token).get("/pools").status()
+          expect status == if i == had.size - 1 { 200 } else { 401 }
+        }
+      }
+    }
+  })
+}
+
 test "the admin can't be given a token that ADMIN_TOKEN doesn't control" {
   with_server(() => {
     refusal = admin().post("/accounts/1/token", "")
