@@ -83,5 +83,12 @@ pub Migrations is db.Schema {
     ),
     db_rules.on_update("transfer_is_never_edited", "transfer", "false"),
     db_rules.on_delete("transfer_is_never_deleted", "transfer", "false"),
+    db.step(
+      "admin_has_no_stored_token",
+      """
+        update account set token_hash = null where id = 1;
+        alter table account add check (id <> 1 or token_hash is null)
+        """,
+    ),
   ]
 }

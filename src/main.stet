@@ -15,6 +15,8 @@
 //   which holds because `Ledger.revise` dates each change after the last.
 // - A transfer is listed before one that was saved earlier. `ledger_store.record` takes its id
 //   under the pool's lock, and the tests' database checks that at each commit.
+// - A token works after it's been replaced. An account has room for one, and the database won't
+//   store one for the admin, whose token is a setting.
 // - A manager sees or changes another's pool. A statement can only name a table through
 //   access.stet, which limits it to one manager's rows.
 
