@@ -174,6 +174,15 @@ test "a pool needs a name" {
   })
 }
 
+test "an account's name keeps the same rule as a pool's" {
+  with_server(() => {
+    for name in ["  ", "a\nb", "\u{1b}[2J"] {
+      body = json.object().put("name", name).put("role", "manager").finish()
+      expect admin().post("/accounts", body).status() == 400
+    }
+  })
+}
+
 test "a pool lists its depots and carriers, and only to its manager" {
   with_server(() => {
     (pool, bo) = (add_pool(add_manager("ann")), add_manager("bo"))
