@@ -1,4 +1,4 @@
-// The names that people give to pools and parties.
+// The names that people give to accounts, pools and parties.
 import unicode
 
 pub type Name = Text where is_name(it), "must be one line of 1 to 100 characters"
