@@ -221,6 +221,28 @@ test "when one name is added to a pool twice at once, only one is kept" {
   })
 }
 
+test "a name can't be invisible, or pass for another by what's invisible in it" {
+  with_server(() => {
+    pool = add_pool(add_manager("ann"))
+    _ = pool.add_carrier("Leeds Hub")
+    tried: List<(Text, Int)> = [
+      ("Leeds Hub\u{200b}", 409),
+      ("Leeds\u{a0}Hub", 409),
+      ("Leeds  Hub", 409),
+      ("\u{200b}", 400),
+      ("\u{202e}buH sdeeL", 400),  // It's shown from right to left.
+      ("Leeds Hub\u{7f}", 400),
+      ("LeedsHub", 201),
+      ("حمل\u{200c}ونقل", 201),  // Persian needs this invisible character.
+    ]
+
+    for (name, status) in tried {
+      body = json.object().put("name", name).put("kind", "carrier").finish()
+      expect pool.post("parties", body).status() == status
+    }
+  })
+}
+
 test "a transfer moves both balances, and a depot's stock unless it was before the count" {
   with_server(() => {
     pool = add_pool(add_manager("ann"))
