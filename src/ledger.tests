@@ -1,3 +1,5 @@
+import ./names
+
 const noon = Moment.from_seconds(43_200)
 
 test "a full pool takes no more parties" {
@@ -31,4 +33,26 @@ test "a balance stops at its limit" {
   carrier = Party { name: "Swift", balance: max_pallets - 1, stock: none, counted_at: none }
   expect carrier.after_receiving(-1, noon).balance == max_pallets
   expect carrier.after_receiving(-2, noon) fails error.Error { status: 409, .. }
+}
+
+// Whether a request could add a party of this name to a pool that has the other.
+fn can_share_a_pool(name: Str, other: Str) -> Bool {
+  var pool = Ledger {}
+  pool.add_party(other, none)
+  pool.add_party(names.Name.of(name) else return false, none) catch _ { return false }
+  true
+}
+
+test "no character that leaves no mark makes a new name, and every letter does" {
+  set_time_limit(120s)
+  for code in 0..0x11_0000 {
+    char = Char.of(u32(code)) else continue
+    if char.is_space() or unicode.is_default_ignorable(char) or code is 0..=0x1f | 0x7f..=0x9f {
+      for name in ["{char}", "{char}York Hub", "York{char} Hub", "York Hub{char}"] {
+        expect not can_share_a_pool(name, "York Hub")
+      }
+    } else if unicode.is_letter(char) {
+      expect can_share_a_pool("York Hub{char}", "York Hub")
+    }
+  }
 }
