@@ -41,7 +41,9 @@
 - A plan is marked `is_shortest` if at most 20 parties have a nonzero balance, leaving out pairs whose
   balances are exact opposites. The same balances always get the same plan.
 - A pool has at most 1,000 parties. A transfer, a stock or a balance is at most a billion pallets.
-- A name is one line of 1 to 100 characters. Two parties in a pool can't have names that differ only
-  in case, or in spaces at either end.
+- A name is one line of 1 to 100 characters. Something in it has to be visible, and it can't have a
+  control character or a mark that changes the text's direction.
+- A party can't be added if its name differs from another's in the pool only in case, in the kind or
+  number of spaces around its words, or in invisible characters.
 - In the CSV, a name that a spreadsheet would run or convert has a ' before it.
 - Staff manage accounts, and see only the pools that they made. They can issue any account's token.

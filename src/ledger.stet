@@ -4,7 +4,7 @@ import error
 import json { Json }
 import maps
 import sql { Row }
-import unicode
+import ./names
 
 pub const max_pallets = 1_000_000_000
 
@@ -104,8 +104,8 @@ pub fn Ledger.add_party(edit self, name: Str, stock: Stock?) {
   }
 
   // A dispatcher tells parties apart by their names.
-  key = unicode.name_key(name)
-  if @parties.any((_, party) => unicode.name_key(party.name) == key) {
+  key = names.key(name)
+  if @parties.any((_, party) => names.key(party.name) == key) {
     fail error.conflict("the pool has a party of that name", code: "name_taken")
   }
 

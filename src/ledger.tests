@@ -1,4 +1,4 @@
-import ./names
+import unicode
 
 const noon = Moment.from_seconds(43_200)
 
