@@ -593,6 +593,15 @@ test "the download has the plan's movements in order, and no name runs as a form
   })
 }
 
+test "no name in the download is one that a spreadsheet would turn into a date or a time" {
+  with_server(() => {
+    pool = add_pool(add_manager("ann"))
+    name = each("MAR12", "Dec 2", "1 May", "3 PM")
+    _ = pool.transfer(pool.add_carrier("SEP1"), pool.add_carrier(name), 30)
+    expect csv.rows(pool.get("plan.csv").body, ',')[1] == ["1", "'{name}", "'SEP1", "30"]
+  })
+}
+
 test "there's no download of a plan that's out of date or can't be carried out" {
   with_server(() => {
     pool = add_pool(add_manager("ann"))
