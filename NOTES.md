@@ -45,5 +45,6 @@
   control character or a mark that changes the text's direction.
 - A party can't be added if its name differs from another's in the pool only in case, in the kind or
   number of spaces around its words, or in invisible characters.
-- In the CSV, a name that a spreadsheet would run or convert has a ' before it.
+- In the CSV, a name has a ' before it if a spreadsheet might run or convert it, as it might any name
+  with a digit. The JSON has each name as it is.
 - Staff manage accounts, and see only the pools that they made. They can issue any account's token.

@@ -159,7 +159,8 @@ spec fn is_sheet_of(text: [u8], movements: [MovementView], writer: csv.Writer) -
 pub fn dispatch_sheet(plan: PlanView) -> csv.Writer {
   claim is_sheet_of(result.pending_text(), plan.movements, csv.Writer.for_people(','))
 
-  var sheet = csv.Writer.for_people(',', [:general, :words, :words, :general])
+  // As :words, a name such as MAR12 would be read as a date.
+  var sheet = csv.Writer.for_people(',', [:general, :codes, :codes, :general])
   sheet.write_row(["step", "from", "to", "pallets"])
   for done, movement in plan.movements {
     invariant is_sheet_of(sheet.pending_text(), plan.movements[..done], csv.Writer.for_people(','))

@@ -92,8 +92,11 @@ def settle(token, amounts):
     assert all(depot["balance"] == 0 for depot in depots.values())
 
     rows = list(csv.DictReader(io.StringIO(call(token, f"{pool}/plan.csv"))))
-    columns = ["step", "from", "to", "pallets"]
-    assert rows == [{name: str(movement[name]) for name in columns} for movement in movements]
+    marks = {"step": "", "from": "'", "to": "'", "pallets": ""}  # These names have digits.
+    assert rows == [
+        {column: f"{mark}{movement[column]}" for column, mark in marks.items()}
+        for movement in movements
+    ]
     return pool, plan
 
 
