@@ -6,6 +6,7 @@ import error
 import server/auth
 import server/db { Tx }
 import server/db_group
+import server/row
 import ./access
 import ./ledger { Ledger, NewTransfer, Transfer }
 import ./ledger_rules { balances_add_up, is_all_in_the_past, stock_adds_up }
@@ -52,7 +53,7 @@ pub fn update(
   pool_id: Int,
   change: pure fn(edit Ledger) fails error.Error,
 ) -> Ledger {
-  clock = begin_change(edit tx, manager, pool_id)
+  clock = read_clock(edit tx)
   key = ledger_key(manager, pool_id)
   (_, saved) = db_group.update(
     edit tx,
@@ -121,22 +122,32 @@ fn transfer_tables(edit transfer: Transfer?, edit tables: db_group.Tables) {
   tables.row("transfer (manager_id, pool_id, id)", edit transfer)
 }
 
+fn transfer_key(manager: auth.Owner, pool_id: Int, id: Int) -> db_group.Key {
+  db_group.owned_tables(access.writable_transfers(manager)).key(["{pool_id}", "{id}"])
+}
+
+// Locks the pool first, so that its transfers' ids are in the order that they're saved. Any
+// transfer's group shares that lock, and the one with id 0 has no row to load.
+fn next_transfer_id(edit tx: Tx, manager: auth.Owner, pool_id: Int) -> Int {
+  empty: Transfer? = none
+  key = transfer_key(manager, pool_id, 0)
+  _ = db_group.update(edit tx, key, empty, transfer_tables, _ => true, _ => {})
+  db_group.next_id(edit tx, "transfer (id)")
+}
+
 // Saves a transfer together with the balances that it moves, and returns it with its id.
 pub fn record(edit tx: Tx, manager: auth.Owner, pool_id: Int, new: NewTransfer) -> (Int, Transfer) {
-  clock = begin_change(edit tx, manager, pool_id)
-
-  // The pool is locked by now, so its transfers' ids are in the order that they're saved.
-  id = db_group.next_id(edit tx, "transfer (id)")
+  clock = read_clock(edit tx)
+  id = next_transfer_id(edit tx, manager, pool_id)
   pool_key = ledger_key(manager, pool_id)
-  transfer_key =
-    db_group.owned_tables(access.writable_transfers(manager)).key(["{pool_id}", "{id}"])
+  new_key = transfer_key(manager, pool_id, id)
 
   (_, saved) = db_group.update_several(
     edit tx,
     Posting {},
     (posting, groups) => {
       groups.add(pool_key, edit posting.ledger, ledger_tables, Ledger.sums_to_zero)
-      groups.add(transfer_key, edit posting.transfer, transfer_tables, _ => true)
+      groups.add(new_key, edit posting.transfer, transfer_tables, _ => true)
     },
     posting => posting.post(clock, new),
   )
@@ -144,13 +155,5 @@ pub fn record(edit tx: Tx, manager: auth.Owner, pool_id: Int, new: NewTransfer) 
   (id, saved.transfer else panic("the transfer has just been saved"))
 }
 
-// Locks the pool's row, or fails with 404. Every change does this before it takes its group's lock,
-// so that two can't deadlock. Returns the time when the transaction began, by the database's clock,
-// which all copies of the server share.
-fn begin_change(edit tx: Tx, manager: auth.Owner, pool_id: Int) -> Moment {
-  error.found(
-    tx.one<Moment>(
-      "select now() from {access.writable_pools(manager)} where id = {pool_id} for no key update"
-    )
-  )
-}
+// The database's clock, which all copies of the server share. It says when the transaction began.
+fn read_clock(edit tx: Tx) -> Moment { row.required(tx.one<Moment>("select now()")) }
