@@ -99,6 +99,16 @@ pub fn Ledger.add_party(edit self, name: Str, stock: Stock?) {
       and any _, party in @parties { party.name == name and party.stock == stock }
   }
 
+  // No other party changes, so no yard is taken to have been counted.
+  claim every id: Int {
+    if (old @parties).get(id) is some(party) { @parties.get(id) == party }
+  }
+
+  // It's refused only if the pool is full or the name is taken.
+  claim succeeds
+    == (old @parties.size < 1_000
+      and every _, party in old @parties { names.key(party.name) != names.key(name) })
+
   if @parties.size >= max_parties {
     fail error.conflict("the pool has as many parties as it may", code: "pool_full")
   }
