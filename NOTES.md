@@ -8,7 +8,8 @@
    so no plan can keep the rules. The plan is refused, and the reply names each depot that is short.
 3. **Must the plan be the very shortest?** SPEC.md says both "fewest" and "a short list". Finding
    the fewest is NP-hard, so it's done exactly for small pools and by a limited search for large
-   ones. The plan says whether it's known to be the shortest.
+   ones. The plan says whether it's known to be the shortest. One pool of 60 parties got 42
+   movements where 40 would do, and one of 400 got 344 where 300 would.
 4. **What is the plan of a settled pool?** It can't have fewer than zero movements, so it's empty.
 5. **Which transfers would break the zero sum?** A transfer has one number for both of its sides, so
    only one that names a party outside the pool could. That is refused.
@@ -17,6 +18,19 @@
 7. **Can managers share a pool?** Here a pool belongs to the one account that made it.
 8. **Is it a secret how busy other managers are?** Here it isn't. Ids come from counters that all
    managers share, so their gaps show how many pools, parties and transfers others have added.
+9. **What if the database's clock has run ahead?** Here a pool that changed meanwhile goes on from
+   that time until the clock catches up. Its counts are dated in the future, so a transfer with a
+   true `exchanged_at` doesn't move the stock. The alternative is to refuse its changes until then.
+10. **Must `?revision=` hold across a restore of the database?** Here revisions are given out again
+    after one, so a plan that was reviewed before it has to be reviewed again. The alternative is a
+    long revision that's never reused.
+11. **Should the CSV have the parties' ids?** Here it has only names, and two can still look alike by
+    using different alphabets, as with a Latin and a Cyrillic e.
+12. **How is someone's access ended?** Here staff give the account a new token and discard it. No
+    route lists, demotes or removes accounts, so one that departed staff made is easily missed.
+13. **Does a manager need limits?** Here there's none on pools, transfers or requests at once. So if
+    a pool's lock is stuck, as behind an open psql session, enough writes to that pool take all of a
+    server's database connections, and other managers wait too.
 
 ## Rules that must always hold
 1. Once the trucks have made a plan's movements, nobody owes or is owed a pallet.
@@ -26,6 +40,8 @@
 5. I'm never shown a plan that leaves out a transfer or a yard count that I've recorded.
 6. No other manager can see or change my pools.
 7. A depot's stock is its last count, moved by just the transfers dated at or after that count.
+8. A transfer is never listed before one that was saved earlier.
+9. A token that has been replaced no longer works.
 
 ## Other rules
 - A transfer with no `exchanged_at` took place now. One in the future is refused, and one at the very
@@ -47,4 +63,5 @@
   number of spaces around its words, or in invisible characters.
 - In the CSV, a name has a ' before it if a spreadsheet might run or convert it, as it might any name
   with a digit. The JSON has each name as it is.
-- Staff manage accounts, and see only the pools that they made. They can issue any account's token.
+- Staff manage accounts, and see only the pools that they made. They can issue the token of any
+  account but the admin's.
