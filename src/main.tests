@@ -102,6 +102,8 @@ fn TestPool.balances(self) -> List<Int> {
 
 fn TestPool.stock(self, position: Int) -> Int { @get("parties").int_at("items.{position}.stock") }
 
+fn TestPool.revision(self) -> Int { @get("plan").int_at("revision") }
+
 // Each of the plan's movements, as in "Leeds>Swift 10".
 fn TestPool.movements(self) -> List<Text> {
   plan = @get("plan")
@@ -284,6 +286,31 @@ test "a refused transfer changes nothing" {
 
     expect pool.balances() == [0, 0] and pool.stock(0) == 40
     expect pool.get("transfers").int_at("items.size") == 0
+  })
+}
+
+test "a transfer dated before 2000 is refused, and changes nothing" {
+  with_server(() => {
+    pool = add_pool(add_manager("Ann"))
+    (leeds, swift) = (pool.add_depot("Leeds DC2", 40), pool.add_carrier("Swift"))
+    too_old = [
+      "0027-01-07T10:00:00Z",
+      "0000-01-01T00:00:00+14:00",
+      "1999-12-31T23:59:59Z",
+      "1999-12-31T23:59:59.999999999Z",
+      "2000-01-01T00:30:00+01:00",
+    ]
+
+    for at in too_old {
+      refusal = pool.transfer(leeds, swift, 30, at)
+      expect refusal.status() == 400 and refusal.text_at("code") == "too_old"
+      expect pool.balances() == [0, 0] and pool.stock(0) == 40
+      expect pool.revision() == 2 and pool.transfers() == []
+    }
+
+    first_instant = each("2000-01-01T00:00:00Z", "1999-12-31T23:00:00-01:00")
+    expect pool.transfer(leeds, swift, 30, first_instant).status() == 201
+    expect pool.balances() == [30, -30] and pool.stock(0) == 40
   })
 }
 
