@@ -152,12 +152,14 @@ pub fn Ledger.record(edit self, new: NewTransfer) -> Transfer {
   }
 
   claim if not (old @parties).has(new.from_id) or not (old @parties).has(new.to_id) { fails }
+  claim if fails { @parties == old @parties }
 
-  // A fair transfer is accepted, and no other is.
+  // A fair transfer is accepted, and no other is. A reported time has to be in 2000 or later.
   spec now = (old @pool).changed_at
   spec at = new.exchanged_at else now
   claim succeeds
     == (at <= now
+      and (new.exchanged_at is none or at >= Moment.from_seconds(946_684_800))
       and new.from_id != new.to_id
       and (old self).has_room(new.from_id, -new.pallets, at)
       and (old self).has_room(new.to_id, new.pallets, at))

@@ -110,6 +110,17 @@ fn Posting.post(edit self, clock: Moment, new: NewTransfer) {
     @ledger.parties.get(new.from_id)?.stock is some(left) and left == held - new.pallets
   }
 
+  // Nor are those of a dated transfer, unless it could really have come before the yard's count,
+  // which is from the start of 2000 on.
+  claim if succeeds
+      and new.exchanged_at is some(at)
+      and (old @ledger).parties.get(new.from_id) is some(giver)
+      and giver.counted_at is some(counted_at)
+      and giver.stock is some(held)
+      and not Moment.from_seconds(946_684_800) <= at < counted_at {
+    @ledger.parties.get(new.from_id)?.stock is some(left) and left == held - new.pallets
+  }
+
   // A saved transfer is never replaced.
   claim if succeeds { old @transfer is none }
 

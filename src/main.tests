@@ -5,6 +5,7 @@ import json { Json }
 import keys { FakeKeys }
 import sql
 import tasks
+import time
 import server/access_test { Customer }
 import server/db { Schema }
 import server/db_rules
@@ -102,7 +103,13 @@ fn TestPool.balances(self) -> List<Int> {
 
 fn TestPool.stock(self, position: Int) -> Int { @get("parties").int_at("items.{position}.stock") }
 
-fn TestPool.revision(self) -> Int { @get("plan").int_at("revision") }
+data ListedPool is Json { id: Int, revision: Int }
+
+// This reads the list of pools, since a refused plan has no revision.
+fn TestPool.revision(self) -> Int {
+  pools = json.decode<List<ListedPool>>(@manager.get("/pools").json_at("items"))
+  (pools.first_where(pool => "/pools/{pool.id}" == @path) else panic("it's listed")).revision
+}
 
 // Each of the plan's movements, as in "Leeds>Swift 10".
 fn TestPool.movements(self) -> List<Text> {
@@ -649,9 +656,11 @@ type PartyId = Int where 1 <= it <= 4
 type DepotId = Int where 1 <= it <= 2
 type FewPallets = Int where 1 <= it <= 6
 type HoursLate = Int where 0 <= it <= 3
+type Year = Int where 0 <= it <= 9999
 
 type Action =
   | hand_over(from_id: PartyId, to_id: PartyId, pallets: FewPallets, hours_late: HoursLate)
+  | mistype_year(from_id: PartyId, to_id: PartyId, pallets: FewPallets, year: Year)
   | count(depot_id: DepotId, stock: FewPallets)
   | restart
   | lose_last_change
@@ -668,6 +677,21 @@ fn Diary.received(self, id: Int, since: Moment = Moment.epoch()) -> Int {
 fn Diary.stock(self, id: Int) -> Int? {
   (count, counted_at) = try @counts.get(id)
   count + @received(id, counted_at)
+}
+
+// Sends the transfer with `at` as its time, and adds it to the diary if it should be accepted.
+fn Diary.report(edit self, pool: TestPool, transfer: ListedTransfer, at: Str?) {
+  ListedTransfer { from_id, to_id, pallets, exchanged_at } = transfer
+  var after = copy self
+  after.transfers.push(transfer)
+  is_possible = from_id != to_id and "{exchanged_at}" >= "2000" and exchanged_at <= Clock.now()
+  is_overdrawn = (after.stock(from_id) else 0) < 0
+
+  revision = pool.revision()
+  status = pool.transfer(from_id, to_id, pallets, at).status()
+  expect status == if not is_possible { 400 } else if is_overdrawn { 409 } else { 201 }
+  expect pool.revision() == revision + if status == 201 { 1 } else { 0 }
+  if status == 201 { self = after }
 }
 
 const model_names: List<Text> = ["Leeds", "York", "Swift", "=Rapid"]
@@ -715,7 +739,7 @@ test "the server agrees with a plain diary of transfers and counts" (actions: [A
     var backed_up = copy diary
     for action in actions {
       wait(1h)
-      if action is :hand_over(_, _, _, _) | :count(_, _) {
+      if action is not :restart | :lose_last_change {
         back_up()
         backed_up = diary
       }
@@ -725,13 +749,12 @@ test "the server agrees with a plain diary of transfers and counts" (actions: [A
           // A late transfer falls between two earlier actions.
           exchanged_at = Clock.now() - if hours_late == 0 { 0s } else { 1h * hours_late - 30m }
           at: Text? = if hours_late == 0 { none } else { "{exchanged_at}" }
-          status = pool.transfer(from_id, to_id, pallets, at).status()
-
-          var after = copy diary
-          after.transfers.push(ListedTransfer { from_id, to_id, pallets, exchanged_at })
-          is_overdrawn = (after.stock(from_id) else 0) < 0
-          expect status == if from_id == to_id { 400 } else if is_overdrawn { 409 } else { 201 }
-          if status == 201 { diary = after }
+          diary.report(pool, ListedTransfer { from_id, to_id, pallets, exchanged_at }, at)
+        }
+        :mistype_year(from_id, to_id, pallets, year) => {
+          at = "{year.zero_pad(4)}-01-07T10:00:00Z"
+          exchanged_at = time.parse(at) else panic("every year has that day")
+          diary.report(pool, ListedTransfer { from_id, to_id, pallets, exchanged_at }, at)
         }
         :count(depot_id, stock) => {
           expect pool.count_yard(depot_id, stock).status() == 200
