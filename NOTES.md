@@ -42,6 +42,7 @@
 7. A depot's stock is its last count, moved by just the transfers dated at or after that count.
 8. A transfer is never listed before one that was saved earlier.
 9. A token that has been replaced no longer works.
+10. A refused transfer changes no balance, stock or revision.
 
 ## Other rules
 - A transfer with no `exchanged_at` took place now. One in the future is refused, and one at the very
@@ -52,6 +53,9 @@
 - A transfer after the count is refused if the giving depot doesn't hold that many pallets. Record
   its receipts first, or count its yard again.
 - A transfer can't be edited or deleted. To undo one, record its opposite with the same `exchanged_at`.
+- A saved transfer that's dated before 2000 stays, and still counts. To undo it, record its opposite
+  at `2000-01-01T00:00:00Z`. That's before every count too, so it moves just the balances back. Then
+  record the transfer again with its true date, which moves the stock if it's after the last count.
 - Asking for a plan changes nothing. Record each movement as a transfer once a truck has made it.
 - A movement goes straight from a party that owes to one that's owed, even if they never exchanged.
 - A plan is marked `is_shortest` if at most 20 parties have a nonzero balance, leaving out pairs whose

@@ -4,12 +4,17 @@ import error
 import json { Json }
 import maps
 import sql { Row }
+import time
 import ./names
 
 pub const max_pallets = 1_000_000_000
 
 // Each change loads all of a pool's parties, so there has to be a limit.
 pub const max_parties = 1_000
+
+// A transfer that's dated before this has a mistyped year. If it were taken for a late one, its
+// pallets would stay in the giver's stock.
+const earliest_exchange = time.parse("2000-01-01T00:00:00Z") else panic("it's a valid time")
 
 pub type Pallets = Int where 1 <= it <= max_pallets
 pub type Stock = Int where 0 <= it <= max_pallets
@@ -165,6 +170,10 @@ pub fn Ledger.record(edit self, new: NewTransfer) -> Transfer {
       and (old self).has_room(new.to_id, new.pallets, at))
 
   NewTransfer { from_id, to_id, pallets, .. } = new
+  if new.exchanged_at is some(reported) {
+    error.check(reported >= earliest_exchange, "exchanged_at is before 2000", code: "too_old")
+  }
+
   exchanged_at = new.exchanged_at else @pool.changed_at
   error.check(exchanged_at <= @pool.changed_at, "exchanged_at is in the future", code: "in_future")
   error.check(from_id != to_id, "a transfer needs two different parties", code: "same_party")

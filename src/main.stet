@@ -13,6 +13,8 @@
 //   functions in ledger_store.stet that claim it, and the database won't change a saved transfer.
 // - A depot's stock isn't its last count moved by the transfers since. Those two claim that too,
 //   which holds because `Ledger.revise` dates each change after the last.
+// - A transfer with an impossible year passes for a late one, and so leaves its pallets in a stock.
+//   `Ledger.record` claims to refuse a time before 2000, and `Posting.post` that the stock drops.
 // - A transfer is listed before one that was saved earlier. `ledger_store.record` takes its id
 //   under the pool's lock, and the tests' database checks that at each commit.
 // - A token works after it's been replaced. An account has room for one, and the database won't

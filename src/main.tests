@@ -321,11 +321,15 @@ test "a transfer dated before 2000 is refused, and changes nothing" {
   })
 }
 
-test "a transfer's time can be very old or very precise" {
+test "a transfer's time can be decades ago or very precise" {
   with_server(() => {
     pool = add_pool(add_manager("ann"))
     (swift, rapid) = (pool.add_carrier("Swift"), pool.add_carrier("Rapid"))
     for at in ["0000-01-01T00:00:00Z", "1969-12-31T23:59:59.123456789+14:00"] {
+      expect pool.transfer(swift, rapid, 1, at).text_at("code") == "too_old"
+    }
+
+    for at in ["2000-01-01T00:00:00Z", "2000-12-31T23:59:59.123456789+14:00"] {
       expect pool.transfer(swift, rapid, 1, at).status() == 201
     }
 
@@ -456,6 +460,36 @@ test "a pool from before changes were dated goes on working" {
     move_clock(-2h)
     expect pool.transfer(1, 2, 5).status() == 201
     expect pool.stock(0) == 25 and pool.movements() == ["Swift>Leeds 15"]
+  })
+}
+
+test "a saved transfer from before 2000 still counts, and can be undone and recorded again" {
+  inserts: List<Sql> = [
+    "insert into pool (manager_id, name, revision) values (1, 'North', 3)",
+    """
+      insert into party (manager_id, pool_id, name, balance, stock, counted_at)
+      values (1, 1, 'Leeds', 30, 40, '2027-02-01Z'), (1, 1, 'Swift', -30, null, null)
+      """,
+    """
+      insert into transfer (manager_id, pool_id, from_id, to_id, pallets, exchanged_at)
+      values (1, 1, 1, 2, 10, '0027-02-10 08:00Z'), (1, 1, 1, 2, 20, '0002-12-31 10:00Z BC')
+      """,
+  ]
+
+  test_db.run(main, database.Migrations.steps, inserts: inserts, () => {
+    pool = TestPool { manager: admin(), path: "/pools/1" }
+    listed = pool.get("transfers")
+    expect [0, 1].map(i => listed.text_at("items.{i}.exchanged_at"))
+      == ["0027-02-10T08:00:00.000Z", "-000001-12-31T10:00:00.000Z"]
+    expect pool.movements() == ["Swift>Leeds 30"]
+
+    for pallets in [10, 20] {
+      expect pool.transfer(2, 1, pallets, "2000-01-01T00:00:00Z").status() == 201
+    }
+
+    expect pool.balances() == [0, 0] and pool.stock(0) == 40
+    expect pool.transfer(1, 2, 30, last_month).status() == 201
+    expect pool.balances() == [30, -30] and pool.stock(0) == 10
   })
 }
 
