@@ -50,7 +50,7 @@ pub data Ledger { pool: Pool = Pool {}, parties: Map<Int, Party> = Map() }
 
 pub fn Ledger.sums_to_zero(self) -> Bool { maps.sum(@parties, party => party.balance) == 0 }
 
-// The CSV has only names, so two parties that shared one would be sent each other's trucks.
+// People go by names, so two parties that shared one would be sent each other's trucks.
 spec fn Ledger.names_differ(self) -> Bool {
   every a: Int, b: Int {
     if a != b and @parties.get(a) is some(one) and @parties.get(b) is some(other) {

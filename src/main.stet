@@ -5,6 +5,8 @@
 // - A plan leaves a balance unsettled, overdraws a depot or has too many movements.
 //   `settlement.plan` has a claim against each, and `plan_view.outcome` repeats them for the ids
 //   and names that people see.
+// - The CSV's ids send a truck that isn't the plan's. `plan_view.dispatch_sheet` claims that each
+//   line has its movement's ids.
 // - A stale plan is shown. Plans are cached by the pool's revision and the time of its last
 //   change, and `Ledger.revise` claims that every change raises both.
 // - A pool's balances don't sum to zero. `Ledger.revise` claims that every change keeps the sum,

@@ -644,7 +644,7 @@ test "a plan includes the caller's transfer, while others record theirs" {
 test "the download has the plan's movements in order, and no name runs as a formula" {
   with_server(() => {
     pool = add_pool(add_manager("ann"))
-    expect pool.get("plan.csv").body == "\u{feff}step,from,to,pallets\r\n"
+    expect pool.get("plan.csv").body == "\u{feff}step,from,to,pallets,from_id,to_id\r\n"
     (leeds, swift, sum) =
       (pool.add_depot("Leeds, Süd", 40), pool.add_carrier("Swift"), pool.add_carrier("=1+1"))
     _ = pool.transfer(leeds, swift, 30)
@@ -654,9 +654,9 @@ test "the download has the plan's movements in order, and no name runs as a form
     expect sheet.header("content-type") == "text/csv; charset=utf-8"
     expect sheet.header("content-disposition").contains("pool-1-plan-5.csv")
     expect csv.rows(sheet.body, ',') == [
-      ["step", "from", "to", "pallets"],
-      ["1", "Swift", "Leeds, Süd", "30"],
-      ["2", "'=1+1", "Leeds, Süd", "4"],
+      ["step", "from", "to", "pallets", "from_id", "to_id"],
+      ["1", "Swift", "Leeds, Süd", "30", "2", "1"],
+      ["2", "'=1+1", "Leeds, Süd", "4", "3", "1"],
     ]
   })
 }
@@ -666,7 +666,22 @@ test "no name in the download is one that a spreadsheet would turn into a date o
     pool = add_pool(add_manager("ann"))
     name = each("MAR12", "Dec 2", "1 May", "3 PM")
     _ = pool.transfer(pool.add_carrier("SEP1"), pool.add_carrier(name), 30)
-    expect csv.rows(pool.get("plan.csv").body, ',')[1] == ["1", "'{name}", "'SEP1", "30"]
+    expect csv.rows(pool.get("plan.csv").body, ',')[1] == ["1", "'{name}", "'SEP1", "30", "2", "1"]
+  })
+}
+
+test "the download's ids name a party whose name is marked, or looks like another's" {
+  with_server(() => {
+    pool = add_pool(add_manager("Ann"))
+    (leeds, swift) = (pool.add_depot("Leeds DC2", 40), pool.add_carrier("Swift"))
+    expect pool.transfer(leeds, swift, 30, "2000-01-01T00:00:00Z").status() == 201
+    expect csv.rows(pool.get("plan.csv").body, ',')[1..]
+      == [["1", "Swift", "'Leeds DC2", "30", "2", "1"]]
+
+    cyrillic = "Sw\u{456}ft"
+    expect pool.transfer(swift, pool.add_carrier(cyrillic), 30).status() == 201
+    expect csv.rows(pool.get("plan.csv").body, ',')[1..]
+      == [["1", cyrillic, "'Leeds DC2", "30", "3", "1"]]
   })
 }
 
@@ -734,7 +749,7 @@ fn id_named(cell: Str) -> Int {
   1 + (model_names.find(csv.unescape_formula(cell)) else panic("no party has that name"))
 }
 
-// Sends the trucks as the CSV says, by the parties' names, and expects the JSON to say the same.
+// Sends the trucks by the CSV's names, and expects its ids and the JSON to say the same.
 fn expect_plan_to_settle(pool: TestPool, diary: Diary) {
   (plan, sheet) = (pool.get("plan"), pool.get("plan.csv"))
   short = [1, 2].filter(id => (diary.stock(id) else 0) < diary.received(id))
@@ -750,7 +765,7 @@ fn expect_plan_to_settle(pool: TestPool, diary: Diary) {
   for i, row in rows {
     (from_id, to_id) = (id_named(row[1]), id_named(row[2]))
     pallets = row[3].to_int() else panic("pallets are a number")
-    expect row[0] == "{i + 1}"
+    expect row[0] == "{i + 1}" and row[4..] == ["{from_id}", "{to_id}"]
     expect ["step", "from_id", "to_id", "pallets"].map(key => plan.int_at("movements.{i}.{key}"))
       == [i + 1, from_id, to_id, pallets]
 

@@ -28,7 +28,7 @@ spec fn gain_by_id(movements: [MovementView], id: Int) -> Int {
   })
 }
 
-// The same for a dispatcher, who sees only the names.
+// The same for someone who goes by the names.
 spec fn gain_by_name(movements: [MovementView], name: Text) -> Int {
   movements.sum(movement => {
     (if movement.to == name { movement.pallets } else { 0 })
@@ -143,14 +143,19 @@ fn shortfalls(rows: [StoredParty]) -> List<Shortfall> {
 spec fn is_sheet_of(text: [u8], movements: [MovementView], writer: csv.Writer) -> Bool {
   decreases movements.size
 
-  last = movements.last()
-    else return csv.appends_row(text, [], ["step", "from", "to", "pallets"], writer)
+  last = movements.last() else return csv.appends_row(
+    text,
+    [],
+    ["step", "from", "to", "pallets", "from_id", "to_id"],
+    writer,
+  )
+
   any before: List<u8> {
     is_sheet_of(before, movements[..movements.size - 1], writer)
       and csv.appends_row(
         text,
         before,
-        ["{last.step}", last.from, last.to, "{last.pallets}"],
+        ["{last.step}", last.from, last.to, "{last.pallets}", "{last.from_id}", "{last.to_id}"],
         writer,
       )
   }
@@ -159,13 +164,14 @@ spec fn is_sheet_of(text: [u8], movements: [MovementView], writer: csv.Writer) -
 pub fn dispatch_sheet(plan: PlanView) -> csv.Writer {
   claim is_sheet_of(result.pending_text(), plan.movements, csv.Writer.for_people(','))
 
-  // As :words, a name such as MAR12 would be read as a date.
-  var sheet = csv.Writer.for_people(',', [:general, :codes, :codes, :general])
-  sheet.write_row(["step", "from", "to", "pallets"])
+  // As :words, a name such as MAR12 would be read as a date. As :codes, a long id would get a '.
+  var sheet = csv.Writer.for_people(',', [:general, :codes, :codes, :general, :general, :general])
+  sheet.write_row(["step", "from", "to", "pallets", "from_id", "to_id"])
   for done, movement in plan.movements {
     invariant is_sheet_of(sheet.pending_text(), plan.movements[..done], csv.Writer.for_people(','))
 
-    sheet.write_row(["{movement.step}", movement.from, movement.to, "{movement.pallets}"])
+    MovementView { step, from, to, pallets, from_id, to_id } = movement
+    sheet.write_row(["{step}", from, to, "{pallets}", "{from_id}", "{to_id}"])
   }
 
   sheet

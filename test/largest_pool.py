@@ -92,7 +92,8 @@ def settle(token, amounts):
     assert all(depot["balance"] == 0 for depot in depots.values())
 
     rows = list(csv.DictReader(io.StringIO(call(token, f"{pool}/plan.csv"))))
-    marks = {"step": "", "from": "'", "to": "'", "pallets": ""}  # These names have digits.
+    # These names have digits.
+    marks = {"step": "", "from": "'", "to": "'", "pallets": "", "from_id": "", "to_id": ""}
     assert rows == [
         {column: f"{mark}{movement[column]}" for column, mark in marks.items()}
         for movement in movements
