@@ -21,6 +21,8 @@
 //   under the pool's lock, and the tests' database checks that at each commit.
 // - A token works after it's been replaced. An account has room for one, and the database won't
 //   store one for the admin, whose token is a setting.
+// - The list of accounts shows a token or a pool. It reads one table, into an `AccountView`, which
+//   has only an id, a name and a role.
 // - A manager sees or changes another's pool. A statement can only name a table through
 //   access.stet, which limits it to one manager's rows.
 

@@ -2,7 +2,7 @@
 """Fills pools through two copies of the built server at once, and carries out their plans.
 
 It also races transfers with yard counts and with each other, since a real clock and real locks can
-put those out of order.
+put those out of order, and pages through a long list of accounts.
 """
 import csv
 import io
@@ -37,6 +37,14 @@ def call(token, path, body=None, copy=0, status=None, method=None):
     text = reply.read().decode("utf-8-sig")
     assert reply.status == (status or (200 if body is None else 201)), (path, reply.status, text)
     return json.loads(text) if "json" in reply.headers["content-type"] else text
+
+
+def all_pages(token, path):
+    listed, page = [], {"next": ""}
+    while "next" in page:
+        page = call(token, f"{path}?after={page['next']}")
+        listed += page["items"]
+    return listed
 
 
 def wait_until_up(port):
@@ -131,17 +139,28 @@ def race_transfers(token, count):
     recorded = at_once(lambda i: call(token, f"{pool}/transfers", body, copy=i), count)
     recorded.sort(key=lambda transfer: datetime.fromisoformat(transfer["exchanged_at"]))
 
-    listed, page = [], {"next": ""}
-    while "next" in page:
-        page = call(token, f"{pool}/transfers?after={page['next']}")
-        listed += page["items"]
+    listed = all_pages(token, f"{pool}/transfers")
     misplaced = sum(one != other for one, other in zip(listed, recorded, strict=True))
     assert misplaced == 0, f"{misplaced} of {count} transfers were listed out of order"
+
+
+def list_accounts(count):
+    """Adds accounts with the longest name at once, and expects to find each on the pages."""
+    before = call(ADMIN_TOKEN, "/accounts")["items"]
+
+    def add(i):
+        account = {"name": f"{i:04}" + "\N{DELIVERY TRUCK}" * 96, "role": "manager"}
+        return {**account, **call(ADMIN_TOKEN, "/accounts", account, copy=i)}
+
+    added = sorted(at_once(add, count), key=lambda account: account["id"])
+    assert all_pages(ADMIN_TOKEN, "/accounts") == before + added
+    assert len(call(ADMIN_TOKEN, "/accounts")["items"]) == 100
 
 
 def check():
     account = call(ADMIN_TOKEN, "/accounts", {"name": "ann", "role": "manager"})
     token = call(ADMIN_TOKEN, f"/accounts/{account['id']}/token", {})["token"]
+    list_accounts(1000)
     race_counts_with_transfers(token, 300)
     race_transfers(token, 400)
     rng = random.Random(1)
