@@ -494,6 +494,23 @@ test "a pool's changes stay in order when the database's clock is put back" {
   })
 }
 
+test "after the clock has run ahead, a new count or an undated transfer keeps the stock right" {
+  with_server(() => {
+    pool = add_pool(add_manager("ann"))
+    move_clock(48h)
+    (leeds, swift) = (pool.add_depot("Leeds", 40), pool.add_carrier("Swift"))
+    move_clock(-47h)
+
+    // This is the limit that README.md gives.
+    expect pool.transfer(leeds, swift, 10, "2027-03-01T09:30:00Z").status() == 201
+    expect pool.stock(0) == 40
+
+    expect pool.count_yard(leeds, 30).status() == 200
+    expect pool.transfer(leeds, swift, 5).status() == 201
+    expect pool.balances() == [15, -15] and pool.stock(0) == 25
+  })
+}
+
 test "a pool from before changes were dated goes on working" {
   inserts: List<Sql> = [
     "insert into pool (manager_id, name, revision) values (1, 'North', 3)",
