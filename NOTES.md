@@ -23,8 +23,8 @@ There are none.
 - A carrier has no stock, and is taken to be able to hand over whatever it owes.
 - A transfer has one number for both of its sides, so only one that names a party outside the pool
   could break the zero sum. That is refused.
-- A transfer with no `exchanged_at` took place now. One in the future is refused, and one at the very
-  time of a yard's count comes after that count.
+- A transfer with no `exchanged_at` took place now. One that's dated before 2000 in UTC or in the
+  future is refused, and one at the very time of a yard's count comes after that count.
 - A pool's changes are dated in the order that they're saved, at least a microsecond apart, even if
   the database's clock is put back. So of a count and a transfer that are sent together, the transfer
   either is dated before the count, which is taken to include it, or moves the counted stock.
