@@ -1,7 +1,11 @@
 # Notes
 
 ## Open questions
-There are none.
+1. Should a plan's 409 warn of an open run too? The ticket says that the plan keeps its 409, so for now
+   only a plan that's sent with 200 has `open_run`. The list of runs shows an open one in either case.
+2. Should a confirmation be refused if its giver no longer owes that much? If a truck is typed in as a
+   transfer and also confirmed, it's recorded twice, and the giver ends up being owed. For now it's
+   accepted, since the ticket has no such refusal, and a transfer can't be told from a run's truck.
 
 ## Rules that must always hold
 1. Once the trucks have made a plan's movements, nobody owes or is owed a pallet.
@@ -16,6 +20,13 @@ There are none.
 10. A refused transfer changes no balance, stock or revision.
 11. Trucks sent by the CSV's ids make exactly the plan's movements, in its order.
 12. The list of accounts never shows a token, anything made from one, or anything of a manager's pools.
+13. A run's movements never change. Each is recorded as a transfer exactly once if it shows as
+    confirmed, and otherwise never, even with simultaneous requests or a crash.
+14. A run's sheet never asks a depot for pallets that aren't on its yard.
+15. Made in full, with nothing else recorded, a run leaves exactly its `carried` balances. Nobody
+    hands over more than they owe, or gets more than they're owed.
+16. A pool has at most one open run, and a run never reopens.
+17. Opening or closing a run changes no balance, stock or revision, and nor does a refused confirmation.
 
 ## Other rules
 - A depot's stock comes from a manager's count of its yard. A late transfer that took place before
@@ -37,7 +48,7 @@ There are none.
 - A saved transfer that's dated before 2000 stays, and still counts. To undo it, record its opposite
   at `2000-01-01T00:00:00Z`. That's before every count too, so it moves just the balances back. Then
   record the transfer again with its true date, which moves the stock if it's after the last count.
-- Asking for a plan changes nothing. Record each movement as a transfer once a truck has made it.
+- Asking for a plan changes nothing. To keep its movements and tick them off, open a run.
 - A movement goes straight from a party that owes to one that's owed, even if they never exchanged.
 - If a depot owes more than it holds, no plan can keep the rules. The plan is refused, and the reply
   names each depot that is short.
@@ -48,11 +59,26 @@ There are none.
   balances are exact opposites. The same balances always get the same plan.
 - Revisions are given out again after a restore of the database, so a plan that was reviewed before
   it has to be reviewed again.
+- In a run, each party that owes hands over all of it, but a depot no more than its stock. Those who
+  are owed share that in proportion, rounded down. Leftover pallets go one each to the largest
+  fractions, with ties to the lowest id. The movements are those of a plan for these amounts.
+- Opening a run is refused with `stale_plan`, `run_open` or `nothing_to_move`, in that order.
+- A run's `opened_at` is never before the last change to its pool that it includes.
+- What's recorded while a run is open goes into the next plan or run. Only a run's sheet looks at the
+  stocks again, and it's refused if a depot holds less than all its unconfirmed movements take.
+- A run's sheet takes no `?revision=`, since its movements don't depend on the pool's.
+- A confirmation is refused with `already_confirmed`, `run_closed` or `more_than_planned`, in that
+  order, and then as any transfer is. So it's refused if the taker's stock would pass a billion.
+- A body that can't be read, such as one with `pallets` below 1, gets 400 before any of a run's 409s.
+  Any `pallets` above the movement's is `more_than_planned`, even past a billion.
+- A movement is confirmed once, even if it's short. The rest of its pallets stay in the balances.
+  Undoing its transfer doesn't undo the confirmation.
+- A run closes once every movement is confirmed, or when its manager closes it.
 - A pool belongs to the one account that made it, and can't be shared.
 - It's no secret how busy other managers are. Ids come from counters that all managers share, so
-  their gaps show how many pools, parties and transfers others have added.
-- A manager has no limit on pools, transfers or requests at once. So if a pool's lock is stuck, enough
-  writes to that pool take all of a server's database connections, and other managers wait too.
+  their gaps show how many pools, parties, transfers and runs others have added.
+- A manager has no limit on pools, transfers, runs or requests at once. So if a pool's lock is stuck,
+  enough writes to that pool take all of a server's database connections, and other managers wait too.
 - A pool has at most 1,000 parties. A transfer, a stock or a balance is at most a billion pallets.
 - A name is one line of 1 to 100 characters. Something in it has to be visible, and it can't have a
   control character or a mark that changes the text's direction.
