@@ -12,7 +12,7 @@ pub type Outcome = ready(PlanView) | short(List<Shortfall>)
 pub Outcome is Json
 
 // The id is the table's key, and `Ledger.revise` claims that names stay different.
-spec fn are_distinct(rows: [StoredParty]) -> Bool {
+pub spec fn are_distinct(rows: [StoredParty]) -> Bool {
   every i in 0..rows.size {
     every j in 0..rows.size {
       i == j or (rows[i].id != rows[j].id and rows[i].party.name != rows[j].party.name)
@@ -21,7 +21,7 @@ spec fn are_distinct(rows: [StoredParty]) -> Bool {
 }
 
 // How many more pallets a party has once these movements are made by someone who goes by the ids.
-spec fn gain_by_id(movements: [MovementView], id: Int) -> Int {
+pub spec fn gain_by_id(movements: [MovementView], id: Int) -> Int {
   movements.sum(movement => {
     (if movement.to_id == id { movement.pallets } else { 0 })
       - (if movement.from_id == id { movement.pallets } else { 0 })
@@ -85,6 +85,16 @@ pub fn outcome(rows: [StoredParty], revision: Int) -> Outcome {
   claim if are_distinct(rows) and result is :ready(shown) {
     every movement in shown.movements {
       movement.from_id != movement.to_id and movement.from != movement.to
+    }
+  }
+
+  // Pallets only go from a party that owes to one that's owed.
+  claim if are_distinct(rows) and result is :ready(shown) {
+    every movement in shown.movements {
+      every row in rows {
+        (row.id != movement.from_id or row.party.balance < 0)
+          and (row.id != movement.to_id or row.party.balance > 0)
+      }
     }
   }
 

@@ -43,6 +43,13 @@ pub fn plan(parties: [Party]) -> Plan {
     }
   }
 
+  // It goes from a party that owes to one that's owed.
+  claim if succeeds {
+    every movement in result.movements {
+      parties[movement.from].balance < 0 and parties[movement.to].balance > 0
+    }
+  }
+
   // Each party gets just what it's owed, or gives just what it owes.
   claim if succeeds {
     every i in 0..parties.size { gain(result.movements, i) == parties[i].balance }

@@ -1,0 +1,101 @@
+// What a run asks of the trucks. It's a plan for as much of each balance as can be settled now.
+import ./ledger { Party }
+import ./parties { StoredParty }
+import ./plan_view { MovementView, are_distinct, gain_by_id }
+import ./shares
+
+// A party that a run's movements would leave unsettled.
+pub data Carried { id: Int, name: Text, balance: Int }
+
+pub data Opening { movements: List<MovementView>, carried: List<Carried> }
+
+spec fn sent_by(movements: [MovementView], id: Int) -> Int {
+  movements.sum(movement => if movement.from_id == id { movement.pallets } else { 0 })
+}
+
+spec fn sent_to(movements: [MovementView], id: Int) -> Int {
+  movements.sum(movement => if movement.to_id == id { movement.pallets } else { 0 })
+}
+
+// The party's balance once the movements have been made in full.
+spec fn balance_after(movements: [MovementView], row: StoredParty) -> Int {
+  row.party.balance - gain_by_id(movements, row.id)
+}
+
+pub fn opening(rows: [StoredParty]) -> Opening {
+  claim every i in 0..result.movements.size {
+    result.movements[i].step == i + 1 and result.movements[i].pallets > 0
+  }
+
+  // The movements give each party its share.
+  claim if are_distinct(rows) {
+    every i in 0..rows.size {
+      gain_by_id(result.movements, rows[i].id) == shares.amounts(rows.map(row => row.party))[i]
+    }
+  }
+
+  // Made in full, they leave each balance that's carried, and settle every other.
+  claim if are_distinct(rows) {
+    every carried in result.carried {
+      carried.balance != 0 and any row in rows {
+        row.id == carried.id
+          and row.party.name == carried.name
+          and balance_after(result.movements, row) == carried.balance
+      }
+    }
+  }
+
+  claim if are_distinct(rows) {
+    every row in rows {
+      balance_after(result.movements, row) == 0
+        or any carried in result.carried { carried.id == row.id }
+    }
+  }
+
+  // Nobody hands over more than they owe or hold, or gets more than they're owed. These totals
+  // aren't netted, so that's true in any order, and if some trucks are short or never go.
+  claim if are_distinct(rows) {
+    every row in rows {
+      sent_by(result.movements, row.id) <= max(-row.party.balance, 0)
+        and sent_to(result.movements, row.id) <= max(row.party.balance, 0)
+        and if row.party.stock is some(stock) { sent_by(result.movements, row.id) <= stock }
+    }
+  }
+
+  // If the pool has a plan, the run is that plan.
+  claim if plan_view.outcome(rows, 0) returns :ready(plan) {
+    result.movements == plan.movements and result.carried.is_empty()
+  }
+
+  amounts = shares.amounts(rows.map(row => row.party))
+  settled = List.filled_by(rows.size, i => {
+    StoredParty { id: rows[i].id, party: Party { ..copy rows[i].party, balance: amounts[i] } }
+  })
+
+  spec has_plan = every row in rows {
+    if row.party.stock is some(stock) { stock + row.party.balance >= 0 }
+  }
+
+  prove if has_plan {
+    every i in 0..rows.size { amounts[i] == rows[i].party.balance }
+  }
+
+  prove if has_plan {
+    every i in 0..rows.size { settled[i] == rows[i] }
+  }
+
+  prove if has_plan { settled == rows }
+
+  // Only the movements are kept, so the plan's revision doesn't matter.
+  :ready(plan) = plan_view.outcome(settled, 0) else panic("no depot hands over more than it holds")
+
+  left = List.filled_by(rows.size, i => {
+    Carried {
+      id: rows[i].id,
+      name: rows[i].party.name,
+      balance: rows[i].party.balance - amounts[i],
+    }
+  })
+
+  Opening { movements: plan.movements, carried: left.filter(party => party.balance != 0) }
+}
