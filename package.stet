@@ -9,4 +9,5 @@ limits src/main.stet
   only src/access may use server/tables
   only src/ledger_store may use src/access.writable_parties, src/access.writable_transfers
   only src/pools, src/ledger_store may use src/access.writable_pools
+  only src/run_store may use src/access.writable_runs, src/access.writable_movements, src/access.writable_carried
   nobody may use db.unchecked

@@ -77,6 +77,27 @@ Transfers is tables.OfMember {
   member_column = "manager_id"
 }
 
+pub type Runs {}
+
+Runs is tables.OfMember {
+  name = "run"
+  member_column = "manager_id"
+}
+
+pub type Movements {}
+
+Movements is tables.OfMember {
+  name = "movement"
+  member_column = "manager_id"
+}
+
+pub type CarriedBalances {}
+
+CarriedBalances is tables.OfMember {
+  name = "carried"
+  member_column = "manager_id"
+}
+
 pub fn accounts_for_staff(staff: Staff<Text>) -> sql.Writable<Accounts, sql.Everyone> {
   Accounts.whole().for_staff(staff)
 }
@@ -91,4 +112,21 @@ pub fn transfers(manager: auth.Owner) -> sql.Rows<Transfers> { Transfers.readabl
 
 pub fn writable_transfers(manager: auth.Owner) -> sql.Writable<Transfers> {
   Transfers.writable(manager)
+}
+
+pub fn runs(manager: auth.Owner) -> sql.Rows<Runs> { Runs.readable(manager) }
+pub fn writable_runs(manager: auth.Owner) -> sql.Writable<Runs> { Runs.writable(manager) }
+
+pub fn movements(manager: auth.Owner) -> sql.Rows<Movements> { Movements.readable(manager) }
+
+pub fn writable_movements(manager: auth.Owner) -> sql.Writable<Movements> {
+  Movements.writable(manager)
+}
+
+pub fn carried(manager: auth.Owner) -> sql.Rows<CarriedBalances> {
+  CarriedBalances.readable(manager)
+}
+
+pub fn writable_carried(manager: auth.Owner) -> sql.Writable<CarriedBalances> {
+  CarriedBalances.writable(manager)
 }

@@ -90,5 +90,46 @@ pub Migrations is db.Schema {
         alter table account add check (id <> 1 or token_hash is null)
         """,
     ),
+    db.step(
+      "create_run",
+      """
+        create table run (
+          id bigserial primary key,
+          manager_id bigint not null,
+          pool_id bigint not null,
+          opened_at timestamptz not null,
+          revision bigint not null,
+          status text not null check (status in ('open', 'closed')),
+          unique (manager_id, pool_id, id),
+          foreign key (manager_id, pool_id) references pool (manager_id, id));
+        create unique index one_open_run on run (manager_id, pool_id) where status = 'open'
+        """,
+    ),
+    db.step(
+      "create_movement_and_carried",
+      """
+        create table movement (
+          manager_id bigint not null,
+          pool_id bigint not null,
+          run_id bigint not null,
+          step bigint not null,
+          from_id bigint not null,
+          to_id bigint not null check (to_id <> from_id),
+          pallets bigint not null check (pallets > 0),
+          primary key (manager_id, pool_id, run_id, step),
+          foreign key (manager_id, pool_id, run_id) references run (manager_id, pool_id, id),
+          foreign key (manager_id, pool_id, from_id) references party (manager_id, pool_id, id),
+          foreign key (manager_id, pool_id, to_id) references party (manager_id, pool_id, id));
+        create table carried (
+          manager_id bigint not null,
+          pool_id bigint not null,
+          run_id bigint not null,
+          party_id bigint not null,
+          balance bigint not null check (balance <> 0),
+          primary key (manager_id, pool_id, run_id, party_id),
+          foreign key (manager_id, pool_id, run_id) references run (manager_id, pool_id, id),
+          foreign key (manager_id, pool_id, party_id) references party (manager_id, pool_id, id))
+        """,
+    ),
   ]
 }

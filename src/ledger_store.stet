@@ -137,12 +137,17 @@ fn transfer_key(manager: auth.Owner, pool_id: Int, id: Int) -> db_group.Key {
   db_group.owned_tables(access.writable_transfers(manager)).key(["{pool_id}", "{id}"])
 }
 
-// Locks the pool first, so that its transfers' ids are in the order that they're saved. Any
-// transfer's group shares that lock, and the one with id 0 has no row to load.
-fn next_transfer_id(edit tx: Tx, manager: auth.Owner, pool_id: Int) -> Int {
+// Takes the pool's lock until the transaction ends, and changes nothing. Any transfer's group
+// shares that lock, and the one with id 0 has no row to load.
+pub fn lock(edit tx: Tx, manager: auth.Owner, pool_id: Int) {
   empty: Transfer? = none
   key = transfer_key(manager, pool_id, 0)
   _ = db_group.update(edit tx, key, empty, transfer_tables, _ => true, _ => {})
+}
+
+// Locks the pool first, so that its transfers' ids are in the order that they're saved.
+fn next_transfer_id(edit tx: Tx, manager: auth.Owner, pool_id: Int) -> Int {
+  lock(edit tx, manager, pool_id)
   db_group.next_id(edit tx, "transfer (id)")
 }
 

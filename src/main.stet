@@ -19,6 +19,10 @@
 //   `Ledger.record` claims to refuse a time before 2000, and `Posting.post` that the stock drops.
 // - A transfer is listed before one that was saved earlier. `ledger_store.record` takes its id
 //   under the pool's lock, and the tests' database checks that at each commit.
+// - A run takes more from a party than it owes or holds, gives one more than it's owed, or carries
+//   the wrong balances. `run_plan.opening` has a claim against each.
+// - A pool has two open runs. `run_store.open` looks under the pool's lock, and an index refuses
+//   it.
 // - A token works after it's been replaced. An account has room for one, and the database won't
 //   store one for the admin, whose token is a setting.
 // - The list of accounts shows a token or a pool. It reads one table, into an `AccountView`, which
@@ -40,6 +44,8 @@ import ./ledger_store
 import ./parties
 import ./plans
 import ./pools
+import ./run_store
+import ./runs
 import ./transfers
 
 // Only these functions write to the database, so each change to a ledger goes through its rules.
@@ -48,6 +54,7 @@ claim never uses Db.write except [
   pools.add_pool,
   ledger_store.update,
   ledger_store.record,
+  run_store.open,
 ]
 
 fn add_routes(edit router: http.Router<Text>) {
@@ -56,6 +63,7 @@ fn add_routes(edit router: http.Router<Text>) {
   parties.add_routes(edit router)
   transfers.add_routes(edit router)
   plans.add_routes(edit router)
+  runs.add_routes(edit router)
   router.health("/healthz", () => true)
 }
 

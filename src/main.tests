@@ -769,6 +769,160 @@ test "there's no download of a plan that's out of date or can't be carried out" 
   })
 }
 
+// ## Runs
+
+// A pool in which York owes 60 pallets and holds 25. The ids are 1 to 4 in a server's first pool.
+fn add_short_pool(manager: TestClient) -> TestPool {
+  pool = add_pool(manager)
+  (leeds, york, hull) =
+    (pool.add_depot("Leeds", 100), pool.add_depot("York", 0), pool.add_depot("Hull", 100))
+  swift = pool.add_carrier("Swift")
+  _ = pool.transfer(leeds, york, 40)
+  _ = pool.transfer(hull, york, 20)
+  _ = pool.transfer(leeds, swift, 10)
+  _ = pool.count_yard(york, 25)
+  pool
+}
+
+fn TestPool.with_key(self, key: Str) -> TestPool {
+  TestPool { manager: @manager.with_header("idempotency-key", key), path: @path }
+}
+
+// Everything that a transfer or a count would change.
+fn TestPool.ledger(self) -> (Int, List<ListedParty>, List<ListedTransfer>) {
+  (@revision(), @parties(), @transfers())
+}
+
+// A refusal's status and code, as in "409 run_open".
+fn refusal_of(reply: Reply) -> Text { "{reply.status()} {reply.text_at("code")}" }
+
+data ListedMovement {
+  step: Int,
+  from_id: Int,
+  from: Text,
+  to_id: Int,
+  to: Text,
+  pallets: Int,
+  delivered: Int? = none,
+  transfer_id: Int? = none,
+}
+
+data ListedBalance { id: Int, name: Text, balance: Int }
+
+data ListedRun is Json {
+  id: Int,
+  opened_at: Moment,
+  revision: Int,
+  status: Text,
+  movements: List<ListedMovement>,
+  carried: List<ListedBalance>,
+}
+
+fn run_in(reply: Reply) -> ListedRun { json.decode_strict<ListedRun>(reply.body) }
+fn TestPool.run(self, id: Int) -> ListedRun { run_in(@get("runs/{id}")) }
+
+fn TestPool.open_run(self, body: Str = `{}`) -> ListedRun {
+  reply = @post("runs", body)
+  expect reply.status() == 201
+  run_in(reply)
+}
+
+fn ListedRun.trips(self) -> List<Text> { @movements.map(it => "{it.from}>{it.to} {it.pallets}") }
+fn ListedRun.balances(self) -> List<Text> { @carried.map(it => "{it.name} {it.balance}") }
+
+test "a run settles what it can of a pool that has no plan, and opening it changes nothing" {
+  with_server(() => {
+    pool = add_short_pool(add_manager("Ann"))
+    before = pool.ledger()
+    expect pool.revision() == 8 and pool.balances() == [50, -60, 20, -10]
+    expect pool.get("plan").json_at("depots") == `[{"id":2,"name":"York","short_by":35}]`
+    expect refusal_of(pool.post("runs", `{"revision":7}`)) == "409 stale_plan"
+
+    run = pool.open_run(each(`{"revision":8}`, `{}`))
+    expect run.status == "open" and run.revision == 8 and pool.run(run.id) == run
+    expect pool.get("runs/1").json_at("movements.0")
+      == `{"step":1,"from_id":2,"from":"York","to_id":1,"to":"Leeds","pallets":25}`
+    expect run.trips() == ["York>Leeds 25", "Swift>Hull 10"]
+    expect run.balances() == ["Leeds 25", "York -35", "Hull 10"]
+    expect run.carried.map(party => party.id) == [1, 2, 3]
+    expect pool.ledger() == before
+
+    expect refusal_of(pool.post("runs", `{"revision":7}`)) == "409 stale_plan"
+    expect refusal_of(pool.post("runs", `{}`)) == "409 run_open"
+    opened_at = pool.get("runs/1").json_at("opened_at")
+    expect pool.get("runs").body
+      == "\{\"items\":[\{\"id\":1,\"opened_at\":{opened_at},\"revision\":8,\"status\":\"open\"}]}"
+  })
+}
+
+test "there's no run if nobody who owes has a pallet to give" {
+  with_server(() => {
+    pool = add_pool(add_manager("ann"))
+    expect refusal_of(pool.post("runs", `{}`)) == "409 nothing_to_move"
+    expect refusal_of(pool.post("runs", `{"revision":1}`)) == "409 stale_plan"
+
+    _ = pool.transfer(pool.add_carrier("Swift"), pool.add_depot("Leeds", 0), 5, last_month)
+    expect refusal_of(pool.post("runs", `{}`)) == "409 nothing_to_move"
+    expect pool.get("runs").body == `{"items":[]}`
+  })
+}
+
+test "transfers, counts and new parties never alter an open run" {
+  with_server(() => {
+    pool = add_pool(add_manager("ann"))
+    (leeds, swift) = (pool.add_depot("Leeds", 40), pool.add_carrier("Swift"))
+    _ = pool.transfer(leeds, swift, 30)
+    run = pool.open_run()
+
+    expect pool.transfer(swift, leeds, 30).status() == 201
+    expect pool.count_yard(leeds, 7).status() == 200 and pool.add_carrier("Rapid") == 3
+    expect pool.run(run.id) == run and pool.movements() == []
+    expect refusal_of(pool.post("runs", `{}`)) == "409 run_open"
+  })
+}
+
+test "a run isn't dated before a count that it includes, even if the clock is put back" {
+  with_server(() => {
+    pool = add_short_pool(add_manager("ann"))
+    move_clock(-1h)
+    expect pool.parties()[1].counted_at == pool.open_run().opened_at
+  })
+}
+
+test "of runs that are opened together one is kept, and it has just the transfers of its revision" {
+  set_time_limit(5m)
+  with_server(() => {
+    pool = add_pool(add_manager("ann"))
+    (swift, rapid) = (pool.add_carrier("Swift"), pool.add_carrier("Rapid"))
+    _ = pool.transfer(swift, rapid, 1)
+    statuses = simulate(only: [], () => tasks.map_index(5, i => {
+      if i % 2 == 1 {
+        pool.post("runs", `{}`).status()
+      } else {
+        pool.transfer(swift, rapid, 1).status()
+      }
+    }))
+
+    expect statuses.sorted() == [201, 201, 201, 201, 409]
+    expect pool.get("runs").int_at("items.size") == 1
+    run = pool.run(pool.get("runs").int_at("items.0.id"))
+    expect run.trips() == ["Rapid>Swift {run.revision - 2}"]
+  })
+}
+
+test "whatever fails, a run that's retried under its key is opened once, and whole" {
+  set_time_limit(5m)
+  with_server(() => {
+    pool = add_short_pool(add_manager("ann"))
+    _ = simulate(() => pool.with_key("k").post("runs", `{}`))
+    run = pool.with_key("k").open_run()
+    expect run.trips() == ["York>Leeds 25", "Swift>Hull 10"] and run.carried.size == 3
+    expect pool.get("runs").int_at("items.size") == 1 and pool.revision() == 8
+  })
+}
+
+// ## Generated histories
+
 // Parties 1 and 2 are depots, and 3 and 4 are carriers.
 type PartyId = Int where 1 <= it <= 4
 type DepotId = Int where 1 <= it <= 2
@@ -902,6 +1056,9 @@ fn set_up_manager(name: Str) -> Customer {
   _ = pool.count_yard(depot, 4)
   _ = pool.get("transfers?after={pool.get("transfers?limit=1").text_at("next")}")
   _ = pool.get("plan.csv?revision={pool.get("plan").int_at("revision")}")
+  _ = pool.count_yard(depot, 2)
+  _ = pool.get("runs/{pool.post("runs", `{}`).int_at("id")}")
+  _ = pool.count_yard(depot, 4)
   _ = add_pool(pool.manager, "{name} too")
   _ = pool.manager.get("/pools?after={pool.manager.get("/pools?limit=1").text_at("next")}")
   _ = admin().get("/accounts?after={admin().get("/accounts?limit=1").text_at("next")}")

@@ -1,10 +1,13 @@
 // A plan as people see it, with the parties' ids and names in place of their positions in a list.
 import csv
 import json { Json }
+import sql { Row }
 import ./parties { StoredParty }
 import ./settlement
 
 pub data MovementView { step: Int, from_id: Int, from: Text, to_id: Int, to: Text, pallets: Int }
+pub MovementView is Row
+
 pub data PlanView is Json { revision: Int, is_shortest: Bool, movements: List<MovementView> }
 pub data Shortfall { id: Int, name: Text, short_by: Int }
 

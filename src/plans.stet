@@ -11,6 +11,7 @@ import server/verbs { Verbs }
 import ./access
 import ./parties
 import ./plan_view { Outcome, Shortfall }
+import ./pools
 
 pub fn add_routes(edit router: http.Router<Text>) {
   // The search for the fewest movements can take 200 ms, which is too near the usual limit.
@@ -74,10 +75,7 @@ fn download_plan(
   reviewed: Reviewed,
 ) -> http.Response {
   current = current_plan(edit tx, manager.owner(), pool_id)
-  if reviewed.revision is some(wanted) and wanted != current.revision {
-    fail error.conflict("the pool has changed, so review its new plan", code: "stale_plan")
-  }
-
+  pools.check_reviewed(reviewed.revision, current.revision)
   match cached.get(edit tx, manager.owner(), current) {
     :ready(plan) =>
       sheets.download("pool-{pool_id}-plan-{plan.revision}.csv", plan_view.dispatch_sheet(plan))

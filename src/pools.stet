@@ -24,6 +24,13 @@ pub fn find(edit tx: Tx, manager: auth.Owner, pool_id: Int) -> PoolView {
   error.found(tx.find<PoolView>(access.pools(manager), pool_id))
 }
 
+// Refuses to act on a pool that has changed since the revision that its manager reviewed.
+pub fn check_reviewed(reviewed: Int?, revision: Int) {
+  if reviewed is some(wanted) and wanted != revision {
+    fail error.conflict("the pool has changed, so review its new plan", code: "stale_plan")
+  }
+}
+
 data NewPool is Json { name: Name }
 
 pub fn add_pool(manager: SignedIn<Text>, edit tx: Tx, new: NewPool) -> Created<PoolView> {

@@ -1,11 +1,12 @@
 // What a run asks of the trucks. It's a plan for as much of each balance as can be settled now.
+import sql { Row }
 import ./ledger { Party }
 import ./parties { StoredParty }
 import ./plan_view { MovementView, are_distinct, gain_by_id }
 import ./shares
 
 // A party that a run's movements would leave unsettled.
-pub data Carried { id: Int, name: Text, balance: Int }
+pub data Carried is Row { id: Int, name: Text, balance: Int }
 
 pub data Opening { movements: List<MovementView>, carried: List<Carried> }
 

@@ -1,0 +1,72 @@
+// Saves a pool's runs. Each change takes the pool's lock, and so takes turns with the ledger's.
+import error
+import sql { Row }
+import server/auth
+import server/db { Tx }
+import server/row
+import ./access
+import ./ledger { Pool }
+import ./ledger_store
+import ./parties
+import ./pools
+import ./run_plan
+
+pub fn open_run_id(edit tx: Tx, manager: auth.Owner, pool_id: Int) -> Int? {
+  tx.one<Int>("select id from {access.runs(manager)} where pool_id = {pool_id} and status = 'open'")
+}
+
+data NewMovement is Row {
+  pool_id: Int,
+  run_id: Int,
+  step: Int,
+  from_id: Int,
+  to_id: Int,
+  pallets: Int,
+}
+
+data NewCarried is Row { pool_id: Int, run_id: Int, party_id: Int, balance: Int }
+
+// Returns the new run's id. Fails with 404 unless the pool is the manager's.
+pub fn open(edit tx: Tx, manager: auth.Owner, pool_id: Int, reviewed: Int?) -> Int {
+  claim ledger_store.update never called and ledger_store.record never called
+
+  // The lock comes first, so that the parties are those of the revision.
+  ledger_store.lock(edit tx, manager, pool_id)
+  pool = error.found(tx.one<Pool>("select * from {access.pools(manager)} where id = {pool_id}"))
+  pools.check_reviewed(reviewed, pool.revision)
+  if open_run_id(edit tx, manager, pool_id) is not none {
+    fail error.conflict("the pool already has an open run", code: "run_open")
+  }
+
+  opening = run_plan.opening(parties.in_pool(edit tx, manager, pool_id))
+  if opening.movements.is_empty() {
+    fail error.conflict("nobody who owes pallets has any to hand over", code: "nothing_to_move")
+  }
+
+  run_id = row.required(tx.execute_one<Int>("""
+    insert into {access.writable_runs(manager)} (pool_id, opened_at, revision, status)
+    values ({pool_id}, greatest(now(), {pool.changed_at}), {pool.revision}, 'open') returning id
+    """))
+
+  _ = tx.insert_all(
+    access.writable_movements(manager),
+    opening.movements.map(it => {
+      NewMovement {
+        pool_id,
+        run_id,
+        step: it.step,
+        from_id: it.from_id,
+        to_id: it.to_id,
+        pallets: it.pallets,
+      }
+    }),
+  )
+  _ = tx.insert_all(
+    access.writable_carried(manager),
+    opening.carried.map(party => {
+      NewCarried { pool_id, run_id, party_id: party.id, balance: party.balance }
+    }),
+  )
+
+  run_id
+}

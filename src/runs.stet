@@ -1,0 +1,102 @@
+// The routes for a pool's month-end runs.
+import error
+import format { Flat }
+import json { Json }
+import sql { Row }
+import server/auth
+import server/db { Page, Tx }
+import server/http { Created, SignedIn }
+import server/owned
+import server/verbs { Verbs }
+import ./access
+import ./plan_view { MovementView }
+import ./pools
+import ./run_plan { Carried }
+import ./run_state { Status }
+import ./run_store
+
+// A large run's JSON is more than `change` keeps for a repeat, so `change_then` keeps just its key.
+pub fn add_routes(edit router: http.Router<Text>) {
+  // Opening a run searches for the fewest movements, as a plan does.
+  router.with(http.Options { cpu: 2s }, group => {
+    group.change_then("POST /pools/:pool_id/runs", open_run, show_opened)
+  })
+
+  router.query("GET /pools/:pool_id/runs", list_runs)
+  router.query("GET /pools/:pool_id/runs/:run_id", show_run)
+}
+
+data RunKey is Json { pool_id: Int, run_id: Int }
+
+data RunSummary is Json, Row { id: Int, opened_at: Moment, revision: Int, status: Status }
+
+data RunView is Json {
+  summary: Flat<RunSummary>,
+  movements: List<MovementView>,
+  carried: List<Carried>,
+}
+
+// A run of another pool gets 404, as someone else's does.
+fn find(edit tx: Tx, manager: auth.Owner, key: RunKey) -> RunSummary {
+  error.found(
+    tx.find<RunSummary>(access.runs(manager).where("pool_id = {key.pool_id}"), key.run_id)
+  )
+}
+
+// A party is never renamed, so these are the names that the run was opened with.
+fn movements_of(edit tx: Tx, manager: auth.Owner, key: RunKey) -> List<MovementView> {
+  tx.all<MovementView>("""
+    select m.step, m.from_id, giver.name as "from", m.to_id, taker.name as "to", m.pallets
+    from {access.movements(manager)} m
+    join {access.parties(manager)} giver on giver.id = m.from_id
+    join {access.parties(manager)} taker on taker.id = m.to_id
+    where m.pool_id = {key.pool_id} and m.run_id = {key.run_id} order by m.step
+    """)
+}
+
+fn view(edit tx: Tx, manager: auth.Owner, key: RunKey) -> RunView {
+  summary = find(edit tx, manager, key)
+  movements = movements_of(edit tx, manager, key)
+  carried = tx.all<Carried>("""
+    select p.id, p.name, c.balance
+    from {access.carried(manager)} c join {access.parties(manager)} p on p.id = c.party_id
+    where c.pool_id = {key.pool_id} and c.run_id = {key.run_id} order by p.id
+    """)
+
+  RunView { summary: Flat(summary), movements, carried }
+}
+
+// The revision that the manager reviewed, if the run should only be opened on that.
+data NewRun is Json { revision: Int? = none }
+
+fn open_run(
+  manager: SignedIn<Text>,
+  edit tx: Tx,
+  pool_id: Int,
+  new: NewRun,
+) -> http.Noted<db.NoNote, RunKey> {
+  run_id = run_store.open(edit tx, manager.owner(), pool_id, new.revision)
+  http.Noted { note: (), reply: RunKey { pool_id, run_id } }
+}
+
+fn show_opened(manager: SignedIn<Text>, edit tx: Tx, key: RunKey) -> Created<RunView>? {
+  Created(view(edit tx, manager.owner(), key))
+}
+
+fn list_runs(
+  manager: SignedIn<Text>,
+  edit tx: Tx,
+  pool_id: Int,
+  paging: owned.Wanted<100>,
+) -> Page<RunSummary> {
+  _ = pools.find(edit tx, manager.owner(), pool_id)
+  tx.page<RunSummary>(
+    access.runs(manager.owner()).where("pool_id = {pool_id}"),
+    "id",
+    paging.page(),
+  )
+}
+
+fn show_run(manager: SignedIn<Text>, edit tx: Tx, pool_id: Int, run_id: Int) -> RunView {
+  view(edit tx, manager.owner(), RunKey { pool_id, run_id })
+}
