@@ -131,5 +131,12 @@ pub Migrations is db.Schema {
           foreign key (manager_id, pool_id, party_id) references party (manager_id, pool_id, id))
         """,
     ),
+    db_rules.on_update(
+      "run_only_closes",
+      "run",
+      """
+        new.status = 'closed' and new.opened_at = old.opened_at and new.revision = old.revision
+        """,
+    ),
   ]
 }

@@ -23,6 +23,8 @@
 //   the wrong balances. `run_plan.opening` has a claim against each.
 // - A pool has two open runs. `run_store.open` looks under the pool's lock, and an index refuses
 //   it.
+// - A closed run reopens or changes. `Run.revise` claims that it doesn't, and the database won't
+//   reopen one.
 // - A token works after it's been replaced. An account has room for one, and the database won't
 //   store one for the admin, whose token is a setting.
 // - The list of accounts shows a token or a pool. It reads one table, into an `AccountView`, which
@@ -55,6 +57,7 @@ claim never uses Db.write except [
   ledger_store.update,
   ledger_store.record,
   run_store.open,
+  run_store.update,
 ]
 
 fn add_routes(edit router: http.Router<Text>) {

@@ -921,6 +921,68 @@ test "whatever fails, a run that's retried under its key is opened once, and who
   })
 }
 
+fn TestPool.close(self, run_id: Int) -> Reply { @post("runs/{run_id}/close", "") }
+
+test "a run can be closed twice, keeps its movements, and makes way for the next" {
+  with_server(() => {
+    pool = add_short_pool(add_manager("ann"))
+    (before, run) = (pool.ledger(), pool.open_run())
+    for _ in 0..2 {
+      reply = pool.close(run.id)
+      expect reply.status() == 200 and run_in(reply) == ListedRun { ..copy run, status: "closed" }
+    }
+
+    expect pool.ledger() == before
+    next = pool.open_run()
+    expect next.id != run.id and next.movements == run.movements
+    expect pool.close(run.id).status() == 200 and pool.run(next.id) == next
+  })
+}
+
+test "a pool's runs are listed oldest first, a page at a time" {
+  with_server(() => {
+    ann = add_manager("ann")
+    (pool, other) = (add_short_pool(ann), add_short_pool(ann))
+    for _ in 0..2 { _ = pool.close(pool.open_run().id) }
+    expect other.open_run().id == 3 and pool.open_run().id == 4
+
+    first = pool.get("runs?limit=2")
+    expect first.int_at("items.size") == 2
+      and [0, 1].map(i => first.int_at("items.{i}.id")) == [1, 2]
+    rest = pool.get("runs?after={first.text_at("next")}")
+    expect rest.int_at("items.size") == 1 and rest.int_at("items.0.id") == 4
+    expect first.text_at("items.1.status") == "closed" and rest.text_at("items.0.status") == "open"
+  })
+}
+
+test "a repeated opening or closing gets its first reply, and leaves a later run alone" {
+  with_server(() => {
+    pool = add_short_pool(add_manager("ann"))
+    run = pool.with_key("open").open_run()
+    closed = pool.with_key("close").close(run.id)
+    expect pool.with_key("open").open_run() == run and pool.get("runs").int_at("items.size") == 1
+
+    next = pool.open_run()
+    expect pool.with_key("close").close(run.id).body == closed.body
+    expect refusal_of(pool.with_key("close").close(next.id)) == "409 key_reused"
+    expect pool.run(next.id) == next
+  })
+}
+
+test "the database refuses to reopen a run, or to open a second" {
+  with_unaudited_server(() => {
+    pool = add_short_pool(add_manager("ann"))
+    run = pool.open_run()
+    expect behind_its_back("""
+      insert into run (manager_id, pool_id, opened_at, revision, status)
+      values (2, 1, now(), 8, 'open')
+      """) fails error.Error { status: 409, .. }
+
+    _ = pool.close(run.id)
+    expect behind_its_back("update run set status = 'open'") fails error.Error { status: 500, .. }
+  })
+}
+
 // ## Generated histories
 
 // Parties 1 and 2 are depots, and 3 and 4 are carriers.
@@ -1057,7 +1119,13 @@ fn set_up_manager(name: Str) -> Customer {
   _ = pool.get("transfers?after={pool.get("transfers?limit=1").text_at("next")}")
   _ = pool.get("plan.csv?revision={pool.get("plan").int_at("revision")}")
   _ = pool.count_yard(depot, 2)
-  _ = pool.get("runs/{pool.post("runs", `{}`).int_at("id")}")
+  for _ in 0..2 {
+    run_id = pool.post("runs", `{}`).int_at("id")
+    _ = pool.get("runs/{run_id}")
+    _ = pool.close(run_id)
+  }
+
+  _ = pool.get("runs?after={pool.get("runs?limit=1").text_at("next")}")
   _ = pool.count_yard(depot, 4)
   _ = add_pool(pool.manager, "{name} too")
   _ = pool.manager.get("/pools?after={pool.manager.get("/pools?limit=1").text_at("next")}")

@@ -1,8 +1,10 @@
 // Saves a pool's runs. Each change takes the pool's lock, and so takes turns with the ledger's.
 import error
+import json { Json }
 import sql { Row }
 import server/auth
 import server/db { Tx }
+import server/db_group
 import server/row
 import ./access
 import ./ledger { Pool }
@@ -10,6 +12,9 @@ import ./ledger_store
 import ./parties
 import ./pools
 import ./run_plan
+import ./run_state { Run }
+
+pub data RunKey is Json { pool_id: Int, run_id: Int }
 
 pub fn open_run_id(edit tx: Tx, manager: auth.Owner, pool_id: Int) -> Int? {
   tx.one<Int>("select id from {access.runs(manager)} where pool_id = {pool_id} and status = 'open'")
@@ -69,4 +74,21 @@ pub fn open(edit tx: Tx, manager: auth.Owner, pool_id: Int, reviewed: Int?) -> I
   )
 
   run_id
+}
+
+fn run_tables(edit run: Run, edit tables: db_group.Tables) {
+  tables.lock_by(["manager_id", "pool_id"])
+  tables.required_row("run (manager_id, pool_id, id)", edit run.heading)
+}
+
+// Fails with 404 unless the run is that pool's, and the pool is the manager's.
+pub fn update<T: Owned>(
+  edit tx: Tx,
+  manager: auth.Owner,
+  key: RunKey,
+  change: pure fn(edit Run) -> T fails error.Error,
+) -> T {
+  group =
+    db_group.owned_tables(access.writable_runs(manager)).key(["{key.pool_id}", "{key.run_id}"])
+  db_group.update(edit tx, group, Run {}, run_tables, _ => true, run => run.revise(change)).0
 }

@@ -9,11 +9,12 @@ import server/http { Created, SignedIn }
 import server/owned
 import server/verbs { Verbs }
 import ./access
+import ./ledger_store
 import ./plan_view { MovementView }
 import ./pools
 import ./run_plan { Carried }
 import ./run_state { Status }
-import ./run_store
+import ./run_store { RunKey }
 
 // A large run's JSON is more than `change` keeps for a repeat, so `change_then` keeps just its key.
 pub fn add_routes(edit router: http.Router<Text>) {
@@ -24,9 +25,8 @@ pub fn add_routes(edit router: http.Router<Text>) {
 
   router.query("GET /pools/:pool_id/runs", list_runs)
   router.query("GET /pools/:pool_id/runs/:run_id", show_run)
+  router.change_then("POST /pools/:pool_id/runs/:run_id/close", close_run, show_closed)
 }
-
-data RunKey is Json { pool_id: Int, run_id: Int }
 
 data RunSummary is Json, Row { id: Int, opened_at: Moment, revision: Int, status: Status }
 
@@ -79,8 +79,11 @@ fn open_run(
   http.Noted { note: (), reply: RunKey { pool_id, run_id } }
 }
 
+// This shows the run as it was opened, so that a repeat gets the first reply, as on other routes.
 fn show_opened(manager: SignedIn<Text>, edit tx: Tx, key: RunKey) -> Created<RunView>? {
-  Created(view(edit tx, manager.owner(), key))
+  var run = view(edit tx, manager.owner(), key)
+  run.summary.value.status = :open
+  Created(run)
 }
 
 fn list_runs(
@@ -99,4 +102,21 @@ fn list_runs(
 
 fn show_run(manager: SignedIn<Text>, edit tx: Tx, pool_id: Int, run_id: Int) -> RunView {
   view(edit tx, manager.owner(), RunKey { pool_id, run_id })
+}
+
+fn close_run(
+  manager: SignedIn<Text>,
+  edit tx: Tx,
+  pool_id: Int,
+  run_id: Int,
+) -> http.Noted<db.NoNote, RunKey> {
+  claim ledger_store.update never called and ledger_store.record never called
+
+  key = RunKey { pool_id, run_id }
+  run_store.update(edit tx, manager.owner(), key, run => run.close())
+  http.Noted { note: (), reply: key }
+}
+
+fn show_closed(manager: SignedIn<Text>, edit tx: Tx, key: RunKey) -> RunView? {
+  view(edit tx, manager.owner(), key)
 }
