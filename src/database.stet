@@ -138,5 +138,26 @@ pub Migrations is db.Schema {
         new.status = 'closed' and new.opened_at = old.opened_at and new.revision = old.revision
         """,
     ),
+    db.step(
+      "add_movement_transfer_id",
+      """
+        alter table movement add transfer_id bigint unique,
+          add foreign key (manager_id, pool_id, transfer_id)
+            references transfer (manager_id, pool_id, id)
+        """,
+    ),
+    db_rules.on_update(
+      "movement_is_only_confirmed_once",
+      "movement",
+      """
+        old.transfer_id is null
+          and new.run_id = old.run_id and new.step = old.step and new.pallets = old.pallets
+          and new.from_id = old.from_id and new.to_id = old.to_id
+          and exists (
+            select from transfer where transfer.id = new.transfer_id
+              and from_id = new.from_id and to_id = new.to_id and pallets <= new.pallets)
+        """,
+    ),
+    db_rules.on_delete("movement_is_never_deleted", "movement", "false"),
   ]
 }

@@ -23,6 +23,10 @@
 //   the wrong balances. `run_plan.opening` has a claim against each.
 // - A pool has two open runs. `run_store.open` looks under the pool's lock, and an index refuses
 //   it.
+// - A run's movement changes, or is recorded twice. `Run.revise` claims that it's only ever given a
+//   transfer's id, and just once, and the database checks that too.
+// - A movement is confirmed but not recorded, or the reverse. `run_store.confirm` does both in one
+//   transaction, under the pool's lock.
 // - A closed run reopens or changes. `Run.revise` claims that it doesn't, and the database won't
 //   reopen one.
 // - A token works after it's been replaced. An account has room for one, and the database won't

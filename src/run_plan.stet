@@ -1,4 +1,5 @@
 // What a run asks of the trucks. It's a plan for as much of each balance as can be settled now.
+import format { Flat }
 import sql { Row }
 import ./ledger { Party }
 import ./parties { StoredParty }
@@ -9,6 +10,13 @@ import ./shares
 pub data Carried is Row { id: Int, name: Text, balance: Int }
 
 pub data Opening { movements: List<MovementView>, carried: List<Carried> }
+
+// A movement of a saved run. The last two fields are there once it's confirmed.
+pub data TrackedMovement is Row {
+  planned: Flat<MovementView>,
+  delivered: Int? = none,
+  transfer_id: Int? = none,
+}
 
 spec fn sent_by(movements: [MovementView], id: Int) -> Int {
   movements.sum(movement => if movement.from_id == id { movement.pallets } else { 0 })

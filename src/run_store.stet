@@ -7,12 +7,12 @@ import server/db { Tx }
 import server/db_group
 import server/row
 import ./access
-import ./ledger { Pool }
+import ./ledger { Pool, Transfer }
 import ./ledger_store
 import ./parties
 import ./pools
 import ./run_plan
-import ./run_state { Run }
+import ./run_state { Delivery, Run }
 
 pub data RunKey is Json { pool_id: Int, run_id: Int }
 
@@ -79,16 +79,42 @@ pub fn open(edit tx: Tx, manager: auth.Owner, pool_id: Int, reviewed: Int?) -> I
 fn run_tables(edit run: Run, edit tables: db_group.Tables) {
   tables.lock_by(["manager_id", "pool_id"])
   tables.required_row("run (manager_id, pool_id, id)", edit run.heading)
+  tables.rows("movement (manager_id, pool_id, run_id, step)", edit run.movements)
 }
 
-// Fails with 404 unless the run is that pool's, and the pool is the manager's.
-pub fn update<T: Owned>(
+// Returns the run as it's now stored. Fails with 404 unless it's in that pool of the manager's.
+pub fn update(
   edit tx: Tx,
   manager: auth.Owner,
   key: RunKey,
-  change: pure fn(edit Run) -> T fails error.Error,
-) -> T {
-  group =
-    db_group.owned_tables(access.writable_runs(manager)).key(["{key.pool_id}", "{key.run_id}"])
-  db_group.update(edit tx, group, Run {}, run_tables, _ => true, run => run.revise(change)).0
+  change: pure fn(edit Run) fails error.Error,
+) -> Run {
+  group = db_group.owned_tables(access.writable_runs(manager))
+    .with_table(access.writable_movements(manager))
+    .key(["{key.pool_id}", "{key.run_id}"])
+  (_, saved) =
+    db_group.update(edit tx, group, Run {}, run_tables, _ => true, run => run.revise(change))
+  saved
+}
+
+// Records a movement as an ordinary transfer, and returns that with its id. The transfer and the
+// confirmation are in one transaction, so neither is saved without the other.
+pub fn confirm(
+  edit tx: Tx,
+  manager: auth.Owner,
+  key: RunKey,
+  step: Int,
+  delivery: Delivery,
+) -> (Int, Transfer) {
+  claim ledger_store.record.calls.size <= 1
+  claim before ledger_store.record(_, _, pool_id, new) {
+    pool_id == key.pool_id and Run.transfer_for(_, step, delivery) returned new
+  }
+
+  // This changes nothing, but takes the pool's lock before it reads the run.
+  locked = update(edit tx, manager, key, _ => {})
+  (id, transfer) =
+    ledger_store.record(edit tx, manager, key.pool_id, locked.transfer_for(step, delivery))
+  _ = update(edit tx, manager, key, run => run.confirm(step, id))
+  (id, transfer)
 }

@@ -10,11 +10,11 @@ import server/owned
 import server/verbs { Verbs }
 import ./access
 import ./ledger_store
-import ./plan_view { MovementView }
 import ./pools
-import ./run_plan { Carried }
-import ./run_state { Status }
+import ./run_plan { Carried, TrackedMovement }
+import ./run_state { Delivery, Status }
 import ./run_store { RunKey }
+import ./transfers { TransferView }
 
 // A large run's JSON is more than `change` keeps for a repeat, so `change_then` keeps just its key.
 pub fn add_routes(edit router: http.Router<Text>) {
@@ -25,6 +25,7 @@ pub fn add_routes(edit router: http.Router<Text>) {
 
   router.query("GET /pools/:pool_id/runs", list_runs)
   router.query("GET /pools/:pool_id/runs/:run_id", show_run)
+  router.change("POST /pools/:pool_id/runs/:run_id/movements/:step/confirm", confirm_movement)
   router.change_then("POST /pools/:pool_id/runs/:run_id/close", close_run, show_closed)
 }
 
@@ -32,7 +33,7 @@ data RunSummary is Json, Row { id: Int, opened_at: Moment, revision: Int, status
 
 data RunView is Json {
   summary: Flat<RunSummary>,
-  movements: List<MovementView>,
+  movements: List<TrackedMovement>,
   carried: List<Carried>,
 }
 
@@ -44,12 +45,14 @@ fn find(edit tx: Tx, manager: auth.Owner, key: RunKey) -> RunSummary {
 }
 
 // A party is never renamed, so these are the names that the run was opened with.
-fn movements_of(edit tx: Tx, manager: auth.Owner, key: RunKey) -> List<MovementView> {
-  tx.all<MovementView>("""
-    select m.step, m.from_id, giver.name as "from", m.to_id, taker.name as "to", m.pallets
+fn movements_of(edit tx: Tx, manager: auth.Owner, key: RunKey) -> List<TrackedMovement> {
+  tx.all<TrackedMovement>("""
+    select m.step, m.from_id, giver.name as "from", m.to_id, taker.name as "to", m.pallets,
+      t.pallets as delivered, m.transfer_id
     from {access.movements(manager)} m
     join {access.parties(manager)} giver on giver.id = m.from_id
     join {access.parties(manager)} taker on taker.id = m.to_id
+    left join {access.transfers(manager)} t on t.id = m.transfer_id
     where m.pool_id = {key.pool_id} and m.run_id = {key.run_id} order by m.step
     """)
 }
@@ -83,6 +86,7 @@ fn open_run(
 fn show_opened(manager: SignedIn<Text>, edit tx: Tx, key: RunKey) -> Created<RunView>? {
   var run = view(edit tx, manager.owner(), key)
   run.summary.value.status = :open
+  run.movements = run.movements.map(movement => TrackedMovement { planned: movement.planned })
   Created(run)
 }
 
@@ -104,6 +108,19 @@ fn show_run(manager: SignedIn<Text>, edit tx: Tx, pool_id: Int, run_id: Int) -> 
   view(edit tx, manager.owner(), RunKey { pool_id, run_id })
 }
 
+fn confirm_movement(
+  manager: SignedIn<Text>,
+  edit tx: Tx,
+  pool_id: Int,
+  run_id: Int,
+  step: Int,
+  delivery: Delivery,
+) -> Created<TransferView> {
+  (id, saved) =
+    run_store.confirm(edit tx, manager.owner(), RunKey { pool_id, run_id }, step, delivery)
+  Created(transfers.view(id, saved))
+}
+
 fn close_run(
   manager: SignedIn<Text>,
   edit tx: Tx,
@@ -113,7 +130,7 @@ fn close_run(
   claim ledger_store.update never called and ledger_store.record never called
 
   key = RunKey { pool_id, run_id }
-  run_store.update(edit tx, manager.owner(), key, run => run.close())
+  _ = run_store.update(edit tx, manager.owner(), key, run => run.close())
   http.Noted { note: (), reply: key }
 }
 

@@ -15,12 +15,17 @@ pub fn add_routes(edit router: http.Router<Text>) {
   router.query("GET /pools/:pool_id/transfers", list_transfers)
 }
 
-data TransferView is Json, Row {
+pub data TransferView is Json, Row {
   id: Int,
   from_id: Int,
   to_id: Int,
   pallets: Int,
   exchanged_at: Moment,
+}
+
+pub fn view(id: Int, transfer: Transfer) -> TransferView {
+  Transfer { from_id, to_id, pallets, exchanged_at } = transfer
+  TransferView { id, from_id, to_id, pallets, exchanged_at }
 }
 
 fn record_transfer(
@@ -30,8 +35,7 @@ fn record_transfer(
   new: NewTransfer,
 ) -> Created<TransferView> {
   (id, saved) = ledger_store.record(edit tx, manager.owner(), pool_id, new)
-  Transfer { from_id, to_id, pallets, exchanged_at } = saved
-  Created(TransferView { id, from_id, to_id, pallets, exchanged_at })
+  Created(view(id, saved))
 }
 
 fn list_transfers(
