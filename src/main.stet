@@ -21,6 +21,8 @@
 //   under the pool's lock, and the tests' database checks that at each commit.
 // - A run takes more from a party than it owes or holds, gives one more than it's owed, or carries
 //   the wrong balances. `run_plan.opening` has a claim against each.
+// - A run's sheet asks a depot for pallets that have since left its yard. `run_plan.outstanding`
+//   claims that it doesn't, from the stocks of the same snapshot.
 // - A pool has two open runs. `run_store.open` looks under the pool's lock, and an index refuses
 //   it.
 // - A run's movement changes, or is recorded twice. `Run.revise` claims that it's only ever given a

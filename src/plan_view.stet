@@ -174,14 +174,14 @@ spec fn is_sheet_of(text: [u8], movements: [MovementView], writer: csv.Writer) -
   }
 }
 
-pub fn dispatch_sheet(plan: PlanView) -> csv.Writer {
-  claim is_sheet_of(result.pending_text(), plan.movements, csv.Writer.for_people(','))
+pub fn dispatch_sheet(movements: [MovementView]) -> csv.Writer {
+  claim is_sheet_of(result.pending_text(), movements, csv.Writer.for_people(','))
 
   // As :words, a name such as MAR12 would be read as a date. As :codes, a long id would get a '.
   var sheet = csv.Writer.for_people(',', [:general, :codes, :codes, :general, :general, :general])
   sheet.write_row(["step", "from", "to", "pallets", "from_id", "to_id"])
-  for done, movement in plan.movements {
-    invariant is_sheet_of(sheet.pending_text(), plan.movements[..done], csv.Writer.for_people(','))
+  for done, movement in movements {
+    invariant is_sheet_of(sheet.pending_text(), movements[..done], csv.Writer.for_people(','))
 
     MovementView { step, from, to, pallets, from_id, to_id } = movement
     sheet.write_row(["{step}", from, to, "{pallets}", "{from_id}", "{to_id}"])

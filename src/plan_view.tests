@@ -10,7 +10,7 @@ test "whatever the names, the sheet's ids are the movements' own, in plain digit
     movements.push(MovementView { step: i + 1, from_id, from, to_id, to, pallets: 30 })
   }
 
-  var sheet = dispatch_sheet(PlanView { revision: 1, is_shortest: true, movements })
+  var sheet = dispatch_sheet(movements)
   expect csv.rows(sheet.take_text(), ',')[1..].map(row => [row[0], row[3], row[4], row[5]])
     == movements.map(it => ["{it.step}", "30", "{it.from_id}", "{it.to_id}"])
 }

@@ -44,10 +44,10 @@ fn current_plan(edit tx: Tx, manager: auth.Owner, pool_id: Int) -> PlanOf {
   )
 }
 
-data NoPlan is Json { error: Text, code: Text, depots: List<Shortfall> }
+data ShortDepots is Json { error: Text, code: Text, depots: List<Shortfall> }
 
-fn no_plan(depots: [Shortfall]) -> http.Response {
-  http.json(409, json.encode(NoPlan {
+pub fn not_enough_stock(depots: [Shortfall]) -> http.Response {
+  http.json(409, json.encode(ShortDepots {
     error: "some depots owe more pallets than they hold",
     code: "not_enough_stock",
     depots,
@@ -59,7 +59,7 @@ fn show_plan(manager: SignedIn<Text>, edit tx: Tx, pool_id: Int) -> http.Respons
   current = current_plan(edit tx, manager.owner(), pool_id)
   match cached.get(edit tx, manager.owner(), current) {
     :ready(plan) => http.json(200, json.encode(plan))
-    :short(depots) => no_plan(depots)
+    :short(depots) => not_enough_stock(depots)
   }
 }
 
@@ -77,8 +77,10 @@ fn download_plan(
   current = current_plan(edit tx, manager.owner(), pool_id)
   pools.check_reviewed(reviewed.revision, current.revision)
   match cached.get(edit tx, manager.owner(), current) {
-    :ready(plan) =>
-      sheets.download("pool-{pool_id}-plan-{plan.revision}.csv", plan_view.dispatch_sheet(plan))
-    :short(depots) => no_plan(depots)
+    :ready(plan) => sheets.download(
+      "pool-{pool_id}-plan-{plan.revision}.csv",
+      plan_view.dispatch_sheet(plan.movements),
+    )
+    :short(depots) => not_enough_stock(depots)
   }
 }

@@ -3,7 +3,7 @@ import format { Flat }
 import sql { Row }
 import ./ledger { Party }
 import ./parties { StoredParty }
-import ./plan_view { MovementView, are_distinct, gain_by_id }
+import ./plan_view { MovementView, Shortfall, are_distinct, gain_by_id }
 import ./shares
 
 // A party that a run's movements would leave unsettled.
@@ -107,4 +107,57 @@ pub fn opening(rows: [StoredParty]) -> Opening {
   })
 
   Opening { movements: plan.movements, carried: left.filter(party => party.balance != 0) }
+}
+
+// The movements that a run's sheet should list, unless some depots can't supply them.
+pub type Outstanding = ready(List<MovementView>) | short(List<Shortfall>)
+
+spec fn unconfirmed(movements: [TrackedMovement]) -> [MovementView] {
+  movements.filter(movement => movement.transfer_id is none).map(movement => movement.planned.value)
+}
+
+spec fn is_short_for(movements: [MovementView], depot: Shortfall, row: StoredParty) -> Bool {
+  depot.id == row.id
+    and depot.name == row.party.name
+    and depot.short_by > 0
+    and row.party.stock is some(stock)
+    and stock + depot.short_by == sent_by(movements, row.id)
+}
+
+// `rows` are the parties as they are now, and not as they were when the run was opened.
+pub fn outstanding(movements: [TrackedMovement], rows: [StoredParty]) -> Outstanding {
+  claim if result is :ready(listed) { listed == unconfirmed(movements) }
+
+  // All that the sheet takes from a depot is on its yard, so the trucks can go in any order.
+  claim if result is :ready(listed) {
+    every row in rows {
+      if row.party.stock is some(stock) { sent_by(listed, row.id) <= stock }
+    }
+  }
+
+  // A refusal names every depot that's short, by how much, and no other party.
+  claim if result is :short(depots) {
+    not depots.is_empty()
+      and (every depot in depots {
+        any row in rows { is_short_for(unconfirmed(movements), depot, row) }
+      })
+      and every row in rows {
+        if row.party.stock is some(stock) and stock < sent_by(unconfirmed(movements), row.id) {
+          any depot in depots { is_short_for(unconfirmed(movements), depot, row) }
+        }
+      }
+  }
+
+  listed = movements.filter(it => it.transfer_id is none).map(it => copy it.planned.value)
+  depots = rows
+    .map(row => Shortfall { id: row.id, name: row.party.name, short_by: short_by(listed, row) })
+    .filter(depot => depot.short_by > 0)
+
+  if depots.is_empty() { :ready(listed) } else { :short(depots) }
+}
+
+// How many more pallets a depot needs to make these movements. It's zero for a carrier.
+fn short_by(movements: [MovementView], row: StoredParty) -> Int {
+  stock = row.party.stock else return 0
+  max(movements.sum(it => if it.from_id == row.id { it.pallets } else { 0 }) - stock, 0)
 }

@@ -7,9 +7,13 @@ import server/auth
 import server/db { Page, Tx }
 import server/http { Created, SignedIn }
 import server/owned
+import server/sheets
 import server/verbs { Verbs }
 import ./access
 import ./ledger_store
+import ./parties
+import ./plan_view
+import ./plans
 import ./pools
 import ./run_plan { Carried, TrackedMovement }
 import ./run_state { Delivery, Status }
@@ -25,6 +29,7 @@ pub fn add_routes(edit router: http.Router<Text>) {
 
   router.query("GET /pools/:pool_id/runs", list_runs)
   router.query("GET /pools/:pool_id/runs/:run_id", show_run)
+  router.query("GET /pools/:pool_id/runs/:run_id/sheet.csv", download_sheet)
   router.change("POST /pools/:pool_id/runs/:run_id/movements/:step/confirm", confirm_movement)
   router.change_then("POST /pools/:pool_id/runs/:run_id/close", close_run, show_closed)
 }
@@ -106,6 +111,23 @@ fn list_runs(
 
 fn show_run(manager: SignedIn<Text>, edit tx: Tx, pool_id: Int, run_id: Int) -> RunView {
   view(edit tx, manager.owner(), RunKey { pool_id, run_id })
+}
+
+// A `query` reads one snapshot, so the stocks have moved by just the confirmations that it sees.
+fn download_sheet(
+  manager: SignedIn<Text>,
+  edit tx: Tx,
+  pool_id: Int,
+  run_id: Int,
+) -> http.Response {
+  key = RunKey { pool_id, run_id }
+  find(edit tx, manager.owner(), key).status.check_open()
+  movements = movements_of(edit tx, manager.owner(), key)
+  match run_plan.outstanding(movements, parties.in_pool(edit tx, manager.owner(), pool_id)) {
+    :ready(listed) =>
+      sheets.download("pool-{pool_id}-run-{run_id}.csv", plan_view.dispatch_sheet(listed))
+    :short(depots) => plans.not_enough_stock(depots)
+  }
 }
 
 fn confirm_movement(
