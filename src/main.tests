@@ -1223,6 +1223,28 @@ test "a sheet that's fetched during a confirmation sees all of it or none" {
   })
 }
 
+test "a plan names its pool's run just while that's open, even if the plan is cached" {
+  with_server(() => {
+    ann = add_manager("ann")
+    (pool, other) = (add_short_pool(ann), add_short_pool(ann))
+    refusal = other.get("plan").body
+    _ = other.open_run()
+    expect other.get("plan").body == refusal
+
+    _ = pool.count_yard(2, 60)
+    (plan, sheet) = (pool.get("plan").body, pool.get("plan.csv").body)
+    expect not plan.contains("open_run")
+    for _ in 0..2 {
+      run_id = pool.open_run().id
+      expect pool.get("plan").body == "{plan.trim_suffix("}")},\"open_run\":{run_id}}"
+      expect pool.get("plan.csv?revision=9").body == sheet
+
+      _ = pool.close(run_id)
+      expect pool.get("plan").body == plan
+    }
+  })
+}
+
 // ## Generated histories
 
 // Parties 1 and 2 are depots, and 3 and 4 are carriers.

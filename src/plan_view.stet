@@ -8,7 +8,13 @@ import ./settlement
 pub data MovementView { step: Int, from_id: Int, from: Text, to_id: Int, to: Text, pallets: Int }
 pub MovementView is Row
 
-pub data PlanView is Json { revision: Int, is_shortest: Bool, movements: List<MovementView> }
+pub data PlanView is Json {
+  revision: Int,
+  is_shortest: Bool,
+  movements: List<MovementView>,
+  open_run: Int? = none,  // It's set as the plan is sent, since a run doesn't end a cached plan.
+}
+
 pub data Shortfall { id: Int, name: Text, short_by: Int }
 
 pub type Outcome = ready(PlanView) | short(List<Shortfall>)

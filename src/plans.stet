@@ -10,8 +10,9 @@ import server/sheets
 import server/verbs { Verbs }
 import ./access
 import ./parties
-import ./plan_view { Outcome, Shortfall }
+import ./plan_view { Outcome, PlanView, Shortfall }
 import ./pools
+import ./run_store
 
 pub fn add_routes(edit router: http.Router<Text>) {
   // The search for the fewest movements can take 200 ms, which is too near the usual limit.
@@ -58,7 +59,10 @@ pub fn not_enough_stock(depots: [Shortfall]) -> http.Response {
 fn show_plan(manager: SignedIn<Text>, edit tx: Tx, pool_id: Int) -> http.Response {
   current = current_plan(edit tx, manager.owner(), pool_id)
   match cached.get(edit tx, manager.owner(), current) {
-    :ready(plan) => http.json(200, json.encode(plan))
+    :ready(plan) => {
+      open_run = run_store.open_run_id(edit tx, manager.owner(), pool_id)
+      http.json(200, json.encode(PlanView { ..copy plan, open_run }))
+    }
     :short(depots) => not_enough_stock(depots)
   }
 }
