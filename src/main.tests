@@ -1245,6 +1245,119 @@ test "a plan names its pool's run just while that's open, even if the plan is ca
   })
 }
 
+test "a short pool is settled over three month-end runs" {
+  with_server(() => {
+    pool = add_short_pool(add_manager("Ann"))
+    first = pool.open_run(`{"revision":8}`)
+
+    // York hands over pallets that the run was counting on.
+    expect pool.transfer(2, 4, 10).status() == 201 and pool.stock(1) == 15
+    expect refusal_of(pool.sheet(first.id)) == "409 not_enough_stock"
+    expect pool.sheet(first.id).json_at("depots") == `[{"id":2,"name":"York","short_by":10}]`
+    expect refusal_of(pool.confirm(first.id, 1)) == "409 not_enough_stock"
+    expect refusal_of(pool.confirm(first.id, 1, `{"pallets":26}`)) == "409 more_than_planned"
+    expect pool.confirm(first.id, 1, `{"pallets":0}`).status() == 400
+    expect pool.run(first.id) == first and pool.revision() == 9
+
+    // So its truck is short.
+    short = pool.confirm(first.id, 1, `{"pallets":15}`)
+    expect short.status() == 201
+    expect pool.run(first.id).movements[0] == ListedMovement {
+      ..copy first.movements[0],
+      delivered: 15,
+      transfer_id: short.int_at("id"),
+    }
+
+    expect pool.balances() == [35, -35, 20, -20] and pool.stock(1) == 0 and pool.stock(0) == 65
+    expect csv.rows(pool.sheet(first.id).body, ',')[1..] == [["2", "Swift", "Hull", "10", "4", "3"]]
+    expect refusal_of(pool.confirm(first.id, 1)) == "409 already_confirmed"
+
+    // Swift's truck is confirmed ten times at once.
+    expect refusal_of(pool.confirm(first.id, 2, `{"exchanged_at":"1999-12-31T23:59:59Z"}`))
+      == "400 too_old"
+    replies = tasks.map_index(10, _ => pool.confirm(first.id, 2))
+    expect replies.filter(reply => reply.status() != 201).map(reply => refusal_of(reply))
+      == List.filled(9, "409 already_confirmed")
+    expect pool.transfers().size == 6 and pool.revision() == 11
+    expect pool.balances() == [35, -35, 10, -10]
+    expect pool.run(first.id).status == "closed" and pool.run(first.id).carried == first.carried
+    expect refusal_of(pool.sheet(first.id)) == "409 run_closed"
+
+    // The second run is given up.
+    second = pool.open_run()
+    expect second.trips() == ["Swift>Leeds 8", "Swift>Hull 2"]
+    expect second.balances() == ["Leeds 27", "York -35", "Hull 8"]
+    for step in [1, 2] {
+      expect pool.close(second.id).status() == 200
+      expect refusal_of(pool.confirm(second.id, step)) == "409 run_closed"
+    }
+
+    expect pool.run(second.id).movements == second.movements
+    expect pool.revision() == 11 and pool.balances() == [35, -35, 10, -10]
+
+    // York finds its pallets, and the third run is the plan.
+    _ = pool.count_yard(2, 35)
+    expect pool.movements() == ["York>Leeds 35", "Swift>Hull 10"]
+    expect not pool.get("plan").contains("open_run")
+    third = pool.open_run()
+    expect third.trips() == pool.movements() and third.carried == []
+    expect pool.get("plan").int_at("open_run") == third.id
+      and pool.get("plan").int_at("revision") == 12
+
+    kill()
+    start([])
+    for step in [2, 1] { expect pool.confirm(third.id, step).status() == 201 }
+    expect pool.balances() == [0, 0, 0, 0]
+    expect pool.get("plan").body == `{"revision":14,"is_shortest":true,"movements":[]}`
+    expect refusal_of(pool.post("runs", `{}`)) == "409 nothing_to_move"
+
+    listed = pool.get("runs")
+    expect List.filled_by(listed.int_at("items.size"), i => {
+      "{listed.text_at("items.{i}.status")} {listed.int_at("items.{i}.revision")}"
+    }) == ["closed 8", "closed 11", "closed 12"]
+  })
+}
+
+test "a run of twenty billion pallets is one short, and the last carrier goes without it" {
+  with_server(() => {
+    pool = add_pool(add_manager("Ann"))
+    carriers = List.filled_by(20, i => pool.add_carrier("C{i}"))
+    depots = List.filled_by(20, i => pool.add_depot("D{i}", 0))
+    for i in 0..20 { _ = pool.transfer(carriers[i], depots[i], 1_000_000_000) }
+    _ = pool.count_yard(depots[0], 999_999_999)
+
+    run = pool.open_run()
+    expect run.movements.size == 20
+    expect run.trips().filter(trip => not trip.ends_with(" 1000000000")) == ["D0>C19 999999999"]
+    expect run.balances() == ["C19 1", "D0 -1"]
+  })
+}
+
+test "a run is only found in its own pool, and by that pool's manager" {
+  with_server(() => {
+    ann = add_manager("Ann")
+    (first, pool) = (add_short_pool(ann), add_short_pool(ann))
+    _ = first.open_run()
+    (run, before) = (pool.open_run(), pool.ledger())
+
+    intruder = TestPool { manager: add_manager("Bo"), path: pool.path }
+    expect intruder.post("runs", `{"revision":0}`).status() == 404
+    expect intruder.post("runs", `{}`).status() == 404 and intruder.get("runs").status() == 404
+    for tried in [intruder, first] {
+      replies = [
+        tried.get("runs/{run.id}"),
+        tried.sheet(run.id),
+        tried.confirm(run.id, 1),
+        tried.close(run.id),
+      ]
+      expect replies.all(reply => reply.status() == 404)
+    }
+
+    expect pool.confirm(run.id, 21).status() == 404 and pool.close(99).status() == 404
+    expect pool.run(run.id) == run and pool.ledger() == before
+  })
+}
+
 // ## Generated histories
 
 // Parties 1 and 2 are depots, and 3 and 4 are carriers.
@@ -1431,6 +1544,33 @@ test "nothing that another manager is sent depends on what's in my pool" {
       _ = tried.count_yard(leeds, 1)
       _ = tried.post("parties", `{"name":"York","kind":"carrier"}`)
       for revision in [4, 5] { _ = tried.get("plan.csv?revision={revision}") }
+    }
+  })
+}
+
+test "nothing that another manager is sent depends on what's in my run" {
+  set_time_limit(5m)
+
+  // These pools have no yards to count, so that route is left to the test above.
+  two_worlds.run(with_server, except: ["PUT /pools/:pool_id/parties/:id/stock"], worlds => {
+    pools = [add_pool(add_manager("ann")), add_pool(add_manager("bo"))]
+    for pool in pools {
+      _ = pool.transfer(pool.add_carrier("Swift"), pool.add_carrier("Rapid"), 2)
+      _ = pool.post("runs", `{}`)
+    }
+
+    _ = worlds.secretly_either(
+      owner: pools[0].manager,
+      [pools[1].manager],
+      () => pools[0].confirm(1, 1, `{"pallets":1}`),
+      () => pools[0].confirm(1, 1),
+    )
+
+    // Bo tries Ann's run and his own, in her pool and in his.
+    for tried in pools.map(pool => TestPool { manager: pools[1].manager, path: pool.path }) {
+      for run_id in [1, 2] {
+        _ = [tried.sheet(run_id), tried.confirm(run_id, 1), tried.close(run_id)]
+      }
     }
   })
 }
