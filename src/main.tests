@@ -1486,6 +1486,157 @@ test "the server agrees with a plain diary of transfers and counts" (actions: [A
   })
 }
 
+type RunAction =
+  | hand_over(from_id: PartyId, to_id: PartyId, pallets: FewPallets)
+  | count(depot_id: DepotId, stock: FewPallets)
+  | open
+  | confirm(step: PartyId)
+  | deliver(step: DepotId, pallets: FewPallets)
+  | close
+  | restart
+
+// What a party would hand over in a run that was opened now.
+fn Diary.due(self, id: Int) -> Int {
+  owes = max(@received(id), 0)
+  min(owes, @stock(id) else owes)
+}
+
+fn taken_from(movements: [ListedMovement], id: Int) -> Int {
+  movements.filter(movement => movement.from_id == id).sum(movement => movement.pallets)
+}
+
+// Opens a run if there should be one, and checks it against the diary.
+fn Diary.open_run(self, pool: TestPool, edit runs: List<ListedRun>) {
+  reply = pool.post("runs", `{}`)
+  if runs.any(run => run.status == "open") {
+    expect refusal_of(reply) == "409 run_open"
+    return
+  }
+
+  if [1, 2, 3, 4].all(id => @due(id) == 0) {
+    expect refusal_of(reply) == "409 nothing_to_move"
+    return
+  }
+
+  run = run_in(reply)
+  var carried = List<ListedBalance>()
+  for id in 1..=4 {
+    gets = run.movements.filter(movement => movement.to_id == id).sum(movement => movement.pallets)
+    expect taken_from(run.movements, id) == @due(id) and gets <= max(-@received(id), 0)
+    balance = -@received(id) + @due(id) - gets
+    if balance != 0 {
+      carried.push(ListedBalance { id, name: model_names[id - 1], balance })
+    }
+  }
+
+  expect run.carried == carried and run.revision == pool.revision() and run.status == "open"
+  runs.push(run)
+}
+
+// Sends the confirmation, and adds it to the diary and the run if it should be accepted.
+fn Diary.confirm(edit self, pool: TestPool, edit run: ListedRun, step: Int, short: Int?) {
+  body = if short is some(pallets) { json.object().put("pallets", pallets).finish() } else { "\{}" }
+  reply = pool.confirm(run.id, step, body)
+  if step > run.movements.size {
+    expect reply.status() == 404
+    return
+  }
+
+  ListedMovement { from_id, to_id, pallets: planned, transfer_id, .. } = run.movements[step - 1]
+  pallets = short else planned
+  if transfer_id is not none {
+    expect refusal_of(reply) == "409 already_confirmed"
+  } else if run.status == "closed" {
+    expect refusal_of(reply) == "409 run_closed"
+  } else if pallets > planned {
+    expect refusal_of(reply) == "409 more_than_planned"
+  } else if @stock(from_id) is some(stock) and stock < pallets {
+    expect refusal_of(reply) == "409 not_enough_stock"
+  } else {
+    expect reply.status() == 201
+    @transfers.push(ListedTransfer { from_id, to_id, pallets, exchanged_at: Clock.now() })
+    run.movements[step - 1].delivered = pallets
+    run.movements[step - 1].transfer_id = reply.int_at("id")
+    if run.movements.all(movement => movement.transfer_id is not none) { run.status = "closed" }
+  }
+}
+
+fn expect_sheet_to_be_safe(pool: TestPool, diary: Diary, run: ListedRun) {
+  sheet = pool.sheet(run.id)
+  left = run.movements.filter(movement => movement.transfer_id is none)
+  short =
+    [1, 2].map(id => (id, taken_from(left, id) - (diary.stock(id) else 0))).filter(it => it.1 > 0)
+  if run.status == "closed" {
+    expect refusal_of(sheet) == "409 run_closed"
+  } else if short.is_empty() {
+    expect csv.rows(sheet.body, ',')[1..].map(row => [row[0], row[3], row[4], row[5]])
+      == left.map(it => ["{it.step}", "{it.pallets}", "{it.from_id}", "{it.to_id}"])
+  } else {
+    expect refusal_of(sheet) == "409 not_enough_stock"
+    expect short == List.filled_by(sheet.int_at("depots.size"), i => {
+      (sheet.int_at("depots.{i}.id"), sheet.int_at("depots.{i}.short_by"))
+    })
+  }
+}
+
+test "runs agree with the diary, whatever is recorded while they're open" (
+  owed: [FewPallets; 3],
+  actions: [RunAction; 12],
+) {
+  set_time_limit(5m)
+  with_server(() => {
+    pool = add_pool(add_manager("ann"))
+    var diary = Diary {}, runs = List<ListedRun>()
+    for name in model_names[..2] { diary.counts[pool.add_depot(name, 4)] = (4, Clock.now()) }
+    for name in model_names[2..] { _ = pool.add_carrier(name) }
+
+    // Both depots begin in debt, and may be short.
+    exchanged_at = time.parse(last_month) else panic("it's a valid time")
+    for i, (from_id, to_id) in [(3, 1), (4, 1), (4, 2)] {
+      diary.report(
+        pool,
+        ListedTransfer { from_id, to_id, pallets: owed[i], exchanged_at },
+        last_month,
+      )
+    }
+
+    diary.open_run(pool, edit runs)
+    for action in actions {
+      wait(1h)
+      latest = runs.size - 1
+      match action {
+        :hand_over(from_id, to_id, pallets) => diary.report(
+          pool,
+          ListedTransfer { from_id, to_id, pallets, exchanged_at: Clock.now() },
+          none,
+        )
+        :count(depot_id, stock) => {
+          expect pool.count_yard(depot_id, stock).status() == 200
+          diary.counts[depot_id] = (stock, Clock.now())
+        }
+        :open => diary.open_run(pool, edit runs)
+        :confirm(step) => diary.confirm(pool, edit runs[latest], step, none)
+        :deliver(step, pallets) => diary.confirm(pool, edit runs[latest], step, pallets)
+        :close => {
+          runs[latest].status = "closed"
+          expect run_in(pool.close(runs[latest].id)) == runs[latest]
+        }
+        :restart => {
+          kill()
+          start([])
+        }
+      }
+
+      expect pool.parties().map(party => (party.balance, party.stock))
+        == [1, 2, 3, 4].map(id => (-diary.received(id), diary.stock(id)))
+      expect pool.transfers().size == diary.transfers.size
+      expect runs.map(run => pool.run(run.id)) == runs
+      expect_sheet_to_be_safe(pool, diary, runs[runs.size - 1])
+      expect_plan_to_settle(pool, diary)
+    }
+  })
+}
+
 fn set_up_manager(name: Str) -> Customer {
   pool = add_pool(add_manager(name), name)
   (depot, carrier) = (pool.add_depot("{name} depot", 3), pool.add_carrier("{name} carrier"))
