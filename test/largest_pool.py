@@ -1,8 +1,10 @@
 #!/usr/bin/env python3
-"""Fills pools through two copies of the built server at once, and carries out their plans.
+"""Fills pools through two copies of the built server at once, and carries out their plans and runs.
 
 It also races transfers with yard counts and with each other, since a real clock and real locks can
 put those out of order, and pages through a long list of accounts.
+
+It confirms the first 50 movements of the largest run, or as many as its argument says.
 """
 import csv
 import io
@@ -10,6 +12,7 @@ import json
 import os
 import random
 import subprocess
+import sys
 import time
 import urllib.error
 import urllib.request
@@ -20,22 +23,26 @@ ADMIN_TOKEN = "the-admin-token-for-this-script"
 PORTS = [int(os.environ["PORT"]), int(os.environ["PORT"]) + 1]
 MAX_PARTIES = 1000
 MAX_PALLETS = 1_000_000_000
+STEPS_TO_CONFIRM = int(sys.argv[1]) if len(sys.argv) > 1 else 50
 LONG_AGO = "2020-01-01T00:00:00Z"
 
 
-def call(token, path, body=None, copy=0, status=None, method=None):
+def call(token, path, body=None, copy=0, status=None, method=None, key=None):
     request = urllib.request.Request(
         f"http://127.0.0.1:{PORTS[copy % 2]}{path}",
         data=None if body is None else json.dumps(body).encode(),
         headers={"authorization": f"Bearer {token}", "content-type": "application/json"},
         method=method,
     )
+    if key:
+        request.add_header("idempotency-key", key)
     try:
         reply = urllib.request.urlopen(request, timeout=60)
     except urllib.error.HTTPError as refusal:
         reply = refusal
     text = reply.read().decode("utf-8-sig")
-    assert reply.status == (status or (200 if body is None else 201)), (path, reply.status, text)
+    wanted = status if isinstance(status, tuple) else (status or (200 if body is None else 201),)
+    assert reply.status in wanted, (path, reply.status, text)
     return json.loads(text) if "json" in reply.headers["content-type"] else text
 
 
@@ -109,6 +116,64 @@ def settle(token, amounts):
     return pool, plan
 
 
+def open_the_plan(token, pool, plan):
+    run = call(token, f"{pool}/runs", {"revision": plan["revision"]})
+    path = f"{pool}/runs/{run['id']}"
+    assert run["movements"] == plan["movements"] and run["carried"] == []
+    assert call(token, f"{pool}/plan", copy=1) == {**plan, "open_run": run["id"]}
+    assert call(token, f"{path}/sheet.csv") == call(token, f"{pool}/plan.csv")
+    assert call(token, f"{path}/close", {}, status=200) == {**run, "status": "closed"}
+
+
+def make_short_run(token, pool):
+    """Halves the stocks of 100 depots that owe, and then opens a run and confirms movements."""
+    owing = [depot for depot in call(token, f"{pool}/parties")["items"] if depot["balance"] < 0]
+
+    def count(i):
+        path = f"{pool}/parties/{owing[i]['id']}/stock"
+        call(token, path, {"stock": owing[i]["stock"] // 2}, copy=i, status=200, method="PUT")
+
+    at_once(count, 100)
+    began = time.monotonic()
+    run = call(token, f"{pool}/runs", {}, key="month-end")
+    movements, path = run["movements"], f"{pool}/runs/{run['id']}"
+    print(f"a run of {len(movements)} movements opened in {time.monotonic() - began:.3f} s")
+
+    # This is more than the server would keep as a reply.
+    assert len(json.dumps(run, ensure_ascii=False, separators=(",", ":")).encode()) > 1 << 20
+    assert call(token, f"{pool}/runs", {}, copy=1, key="month-end") == run
+    assert len(call(token, f"{path}/sheet.csv").splitlines()) == 1 + len(movements)
+
+    def confirm(i):  # Each is sent to both copies at once.
+        return call(token, f"{path}/movements/{1 + i // 2}/confirm", {}, copy=i, status=(201, 409))
+
+    done = min(STEPS_TO_CONFIRM, len(movements))
+    earlier = len(all_pages(token, f"{pool}/transfers"))
+    refusals = [reply["code"] for reply in at_once(confirm, 2 * done) if "code" in reply]
+    assert refusals == ["already_confirmed"] * done
+
+    made = call(token, path)
+    assert made["status"] == ("closed" if done == len(movements) else "open")
+    assert made["movements"][done:] == movements[done:] and made["carried"] == run["carried"]
+    recorded = {each["id"]: each for each in all_pages(token, f"{pool}/transfers")[earlier:]}
+    for planned, shown in zip(movements, made["movements"][:done]):
+        transfer = recorded.pop(shown["transfer_id"])
+        assert shown == {**planned, "delivered": planned["pallets"], "transfer_id": transfer["id"]}
+        assert all(transfer[field] == planned[field] for field in ("from_id", "to_id", "pallets"))
+    assert not recorded
+
+    balances = {depot["id"]: depot["balance"] for depot in call(token, f"{pool}/parties")["items"]}
+    for movement in movements[done:]:
+        balances[movement["from_id"]] += movement["pallets"]
+        balances[movement["to_id"]] -= movement["pallets"]
+    unsettled = [(depot_id, balance) for depot_id, balance in balances.items() if balance != 0]
+    assert [(depot["id"], depot["balance"]) for depot in run["carried"]] == unsettled
+
+    for copy in range(2):
+        closed = call(token, f"{path}/close", {}, copy=copy, status=200, key="the-end")
+        assert closed == {**made, "status": "closed"}
+
+
 def race_counts_with_transfers(token, rounds):
     pool = f"/pools/{call(token, '/pools', {'name': 'South'})['id']}"
     leeds = call(token, f"{pool}/parties", {"name": "Leeds", "kind": "depot", "stock": 1000})["id"]
@@ -166,8 +231,9 @@ def check():
     rng = random.Random(1)
 
     # Large amounts leave few groups that sum to zero, so each search runs for as long as it may.
-    _, plan = settle(token, [rng.randint(1, MAX_PALLETS) for _ in range(20)])
+    pool, plan = settle(token, [rng.randint(1, MAX_PALLETS) for _ in range(20)])
     assert plan["is_shortest"]
+    open_the_plan(token, pool, plan)
 
     _, plan = settle(token, [rng.randint(1, MAX_PALLETS) for _ in range(21)])
     assert not plan["is_shortest"]
@@ -176,6 +242,8 @@ def check():
     assert not plan["is_shortest"]
     refusal = call(token, f"{pool}/parties", {"name": "Swift", "kind": "carrier"}, status=409)
     assert refusal["code"] == "pool_full"
+    open_the_plan(token, pool, plan)
+    make_short_run(token, pool)
 
     # With everyday amounts, the limited search saves many of the 59 movements.
     _, plan = settle(token, [rng.randint(1, 300) for _ in range(60)])
