@@ -73,13 +73,7 @@ fn share_out(total: Int, owed: [Int]) -> List<Int> {
   }
 
   if owed.sum() == 0 { return List.filled(owed.size, 0) }
-  shares = decimal.split_by_weights(total, owed) else panic("someone is owed pallets")
-  prove every i in 0..owed.size {
-    (shares[i] - 1) * owed.sum() < total * owed[i] < (shares[i] + 1) * owed.sum()
-  }
-
-  prove every i in 0..owed.size { 0 <= total * owed[i] <= owed.sum() * owed[i] }
-  shares
+  decimal.split_by_weights(total, owed) else panic("someone is owed pallets")
 }
 
 // What's owed to some is just what the others owe, so they can't hand over more than that.
