@@ -69,10 +69,11 @@
 - A run's sheet takes no `?revision=`, since its movements don't depend on the pool's.
 - A confirmation is refused with `already_confirmed`, `run_closed` or `more_than_planned`, in that
   order, and then as any transfer is. So it's refused if the taker's stock would pass a billion.
-- A body that can't be read, such as one with `pallets` below 1, gets 400 before any of a run's 409s.
+- A body that's empty or can't be read, as with `pallets` below 1, gets 400 before a run's 404 or 409.
   Any `pallets` above the movement's is `more_than_planned`, even past a billion.
 - A movement is confirmed once, even if it's short. The rest of its pallets stay in the balances.
   Undoing its transfer doesn't undo the confirmation.
+- Opening a run again under the same `Idempotency-Key` shows it as it was opened, and not as it is now.
 - A run closes once every movement is confirmed, or when its manager closes it.
 - A pool belongs to the one account that made it, and can't be shared.
 - It's no secret how busy other managers are. Ids come from counters that all managers share, so
