@@ -31,7 +31,7 @@ spec fn balance_after(movements: [MovementView], row: StoredParty) -> Int {
   row.party.balance - gain_by_id(movements, row.id)
 }
 
-pub fn opening(rows: [StoredParty]) -> Opening {
+pub fn opening(rows: [StoredParty], revision: Int) -> Opening {
   claim every i in 0..result.movements.size {
     result.movements[i].step == i + 1 and result.movements[i].pallets > 0
   }
@@ -72,7 +72,7 @@ pub fn opening(rows: [StoredParty]) -> Opening {
   }
 
   // If the pool has a plan, the run is that plan.
-  claim if plan_view.outcome(rows, 0) returns :ready(plan) {
+  claim if plan_view.outcome(rows, revision) returns :ready(plan) {
     result.movements == plan.movements and result.carried.is_empty()
   }
 
@@ -95,8 +95,8 @@ pub fn opening(rows: [StoredParty]) -> Opening {
 
   prove if has_plan { settled == rows }
 
-  // Only the movements are kept, so the plan's revision doesn't matter.
-  :ready(plan) = plan_view.outcome(settled, 0) else panic("no depot hands over more than it holds")
+  :ready(plan) =
+    plan_view.outcome(settled, revision) else panic("no depot hands over more than it holds")
 
   left = List.filled_by(rows.size, i => {
     Carried {

@@ -15,15 +15,13 @@ fn pool_of(drawn: [(SmallBalance, SmallStock?)]) -> List<StoredParty> {
   rows + [party_row(10 + 3 * drawn.size, -rows.sum(row => row.party.balance), none)]
 }
 
-expect opening([]) == Opening { movements: [], carried: [] }
+expect opening([], 0) == Opening { movements: [], carried: [] }
 
 test "a run moves what a short depot holds, and carries the rest" {
-  run = opening([
-    party_row(1, 50, 50),
-    party_row(2, -60, 25),
-    party_row(3, 20, 80),
-    party_row(4, -10, none),
-  ])
+  run = opening(
+    [party_row(1, 50, 50), party_row(2, -60, 25), party_row(3, 20, 80), party_row(4, -10, none)],
+    8,
+  )
   expect run.movements.map(it => (it.from_id, it.to_id, it.pallets)) == [(2, 1, 25), (4, 3, 10)]
   expect run.carried.map(it => (it.id, it.balance)) == [(1, 25), (2, -35), (3, 10)]
 }
@@ -32,7 +30,7 @@ test "the ledger accepts a run's movements in either order, and is left with wha
   drawn: List<(SmallBalance, SmallStock?)>,
 ) {
   rows = pool_of(drawn)
-  run = opening(rows)
+  run = opening(rows, 7)
   var pool = Ledger { parties: Map.of(rows, row => (row.id, copy row.party)) }
   for movement in each(run.movements, run.movements.reversed()) {
     MovementView { from_id, to_id, pallets, .. } = movement
@@ -50,5 +48,5 @@ test "the ledger accepts a run's movements in either order, and is left with wha
 test "with no depot short, a run's movements are the plan's" (balances: List<SmallBalance>) {
   rows = pool_of(balances.map(balance => (balance, SmallStock.of(-balance))))
   :ready(plan) = plan_view.outcome(rows, 7) else panic("each depot holds what it owes")
-  expect opening(rows) == Opening { movements: plan.movements, carried: [] }
+  expect opening(rows, 7) == Opening { movements: plan.movements, carried: [] }
 }

@@ -43,7 +43,7 @@ pub fn open(edit tx: Tx, manager: auth.Owner, pool_id: Int, reviewed: Int?) -> I
     fail error.conflict("the pool already has an open run", code: "run_open")
   }
 
-  opening = run_plan.opening(parties.in_pool(edit tx, manager, pool_id))
+  opening = run_plan.opening(parties.in_pool(edit tx, manager, pool_id), pool.revision)
   if opening.movements.is_empty() {
     fail error.conflict("nobody who owes pallets has any to hand over", code: "nothing_to_move")
   }
