@@ -1,11 +1,12 @@
 # Notes
 
 ## Open questions
-1. Should a plan's 409 warn of an open run too? The ticket says that the plan keeps its 409, so for now
-   only a plan that's sent with 200 has `open_run`. The list of runs shows an open one in either case.
-2. Should a confirmation be refused if its giver no longer owes that much? If a truck is typed in as a
-   transfer and also confirmed, it's recorded twice, and the giver ends up being owed. For now it's
-   accepted, since the ticket has no such refusal, and a transfer can't be told from a run's truck.
+1. What should become of a party that leaves while it owes or is owed pallets? The ticket would retire
+   it, keep its balance and leave it out of every plan, but then no plan could settle everyone (rule 1).
+   So for now retiring it gets 409 `not_settled`, until transfers have brought its balance to zero.
+2. Should an open run stop one of its parties from being retired? Other transfers can settle a party
+   before its movement is confirmed. For now it can be retired then, since the ticket has no such
+   refusal. The run and its sheet still list that movement, but confirming it gets `party_retired`.
 
 ## Rules that must always hold
 1. Once the trucks have made a plan's movements, nobody owes or is owed a pallet.
@@ -27,6 +28,9 @@
     hands over more than they owe, or gets more than they're owed.
 16. A pool has at most one open run, and a run never reopens.
 17. Opening or closing a run changes no balance, stock or revision, and nor does a refused confirmation.
+18. Retiring a party or bringing it back changes no balance, stock, transfer or run.
+19. No transfer or yard count is recorded for a party while it's retired, even with simultaneous requests.
+20. A retired party's balance is zero, so no plan or newly opened run names it.
 
 ## Other rules
 - A depot's stock comes from a manager's count of its yard. A late transfer that took place before
@@ -52,6 +56,7 @@
 - A movement goes straight from a party that owes to one that's owed, even if they never exchanged.
 - If a depot owes more than it holds, no plan can keep the rules. The plan is refused, and the reply
   names each depot that is short.
+- Only a plan that's sent with 200 has `open_run`. Its 409 doesn't.
 - The plan of a settled pool is empty.
 - A plan needn't be the very shortest. The fewest movements are found exactly for small pools, and
   by a limited search for large ones, which can miss them, as with 344 where 300 would do.
@@ -73,6 +78,7 @@
   Any `pallets` above the movement's is `more_than_planned`, even past a billion.
 - A movement is confirmed once, even if it's short. The rest of its pallets stay in the balances.
   Undoing its transfer doesn't undo the confirmation.
+- A truck that's typed in as a transfer and also confirmed is recorded twice.
 - Opening a run again under the same `Idempotency-Key` shows it as it was opened, and not as it is now.
 - A run closes once every movement is confirmed, or when its manager closes it.
 - A pool belongs to the one account that made it, and can't be shared.
@@ -85,6 +91,12 @@
   control character or a mark that changes the text's direction.
 - A party can't be added if its name differs from another's in the pool only in case, in the kind or
   number of spaces around its words, or in invisible characters.
+- Retiring a party or bringing it back raises the revision by one. Asking for the state that it already
+  has changes nothing. A depot can be retired with pallets on its yard, and keeps that stock and count.
+- `party_retired` comes before a transfer's or a count's other 409s, and after their other refusals.
+  So counting a retired carrier gets it, and a transfer between a retired party and an outsider gets 422.
+- A retired party's name stays taken, and it counts toward the 1,000 parties.
+- The list of parties takes `all=true` or `all=false`. Any other value gets 400.
 - The CSV's columns are `step,from,to,pallets,from_id,to_id`. The ids are the JSON's, in plain digits.
 - In the CSV, a name has a ' before it if a spreadsheet might run or convert it, as it might any name
   with a digit. The JSON has each name as it is.
