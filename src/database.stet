@@ -159,5 +159,12 @@ pub Migrations is db.Schema {
         """,
     ),
     db_rules.on_delete("movement_is_never_deleted", "movement", "false"),
+    db.step(
+      "add_party_retired",
+      """
+        alter table party add retired boolean not null default false,
+          add check (not retired or balance = 0)
+        """,
+    ),
   ]
 }

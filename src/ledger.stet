@@ -26,7 +26,14 @@ pub type Kind = depot | carrier
 pub Kind is Json
 
 // Only a depot has a `stock`, and the time when its yard was last counted.
-pub data Party { name: Text, balance: Balance = 0, stock: Stock?, counted_at: Moment? }
+pub data Party {
+  name: Text,
+  balance: Balance = 0,
+  stock: Stock?,
+  counted_at: Moment?,
+  retired: Bool = false,
+}
+
 pub Party is Row
 
 pub fn Party.kind(self) -> Kind {
@@ -59,6 +66,13 @@ spec fn Ledger.names_differ(self) -> Bool {
   }
 }
 
+// A plan settles everyone and names no retired party, so those have to be settled already.
+spec fn Ledger.retired_are_settled(self) -> Bool {
+  every id: Int {
+    if @parties.get(id) is some(party) and party.retired { party.balance == 0 }
+  }
+}
+
 // Every saved change goes through here, so these claims are proved for each `change` in the
 // program.
 //
@@ -71,7 +85,7 @@ pub fn Ledger.revise<T: Owned>(
   change: pure fn(edit Ledger) -> T fails error.Error,
 ) -> T {
   claim if succeeds and (old self).sums_to_zero() { @sums_to_zero() }
-  claim if succeeds { @pool.revision > old @pool.revision }
+  claim if succeeds { @pool.revision == old @pool.revision + 1 }
   claim if succeeds { @pool.changed_at > old @pool.changed_at }
 
   // The pool's time only runs ahead of the clock by as much as it has to.
@@ -87,6 +101,7 @@ pub fn Ledger.revise<T: Owned>(
   }
 
   claim if succeeds and (old self).names_differ() { @names_differ() }
+  claim if succeeds and (old self).retired_are_settled() { @retired_are_settled() }
 
   now = max(clock, @pool.changed_at + 1us)
   if now == @pool.changed_at { panic("the pool's last change is at the very end of time") }
@@ -100,8 +115,9 @@ pub fn Ledger.revise<T: Owned>(
 pub fn Ledger.add_party(edit self, name: Str, stock: Stock?) {
   claim every id: Int { @balance_of(id) == (old self).balance_of(id) }
   claim if succeeds {
-    @parties.size == old @parties.size + 1
-      and any _, party in @parties { party.name == name and party.stock == stock }
+    @parties.size == old @parties.size + 1 and any _, party in @parties {
+      party.name == name and party.stock == stock and not party.retired
+    }
   }
 
   // No other party changes, so no yard is taken to have been counted.
@@ -145,6 +161,24 @@ pub fn Ledger.count_yard(edit self, depot_id: Int, stock: Stock) {
 
   depot.stock = stock
   depot.counted_at = @pool.changed_at
+}
+
+// Retires a party, or brings it back.
+pub fn Ledger.set_retired(edit self, party_id: Int, retired: Bool) {
+  claim every id: Int { id == party_id or @parties.get(id) == (old @parties).get(id) }
+  claim succeeds
+    == ((old @parties).get(party_id) is some(party) and (not retired or party.balance == 0))
+  claim if succeeds {
+    (old @parties).get(party_id) is some(before)
+      and @parties.get(party_id) == Party { ..before, retired }
+  }
+
+  edit party = @parties.get(party_id) else fail error.not_found()
+  if retired and party.balance != 0 {
+    fail error.conflict("the party still owes or is owed pallets", code: "not_settled")
+  }
+
+  party.retired = retired
 }
 
 // Moves the balances of the transfer's two parties, and the stock of either that's a depot.

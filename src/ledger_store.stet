@@ -8,7 +8,7 @@ import server/db { Tx }
 import server/db_group
 import server/row
 import ./access
-import ./ledger { Ledger, NewTransfer, Transfer }
+import ./ledger { Ledger, NewTransfer, Party, Transfer }
 import ./ledger_rules { balances_add_up, is_all_in_the_past, stock_adds_up }
 
 fn ledger_tables(edit stored: Ledger, edit tables: db_group.Tables) {
@@ -38,7 +38,8 @@ fn amend(edit stored: Ledger, clock: Moment, change: pure fn(edit Ledger) fails 
         and is_all_in_the_past(old stored, saved)
         and stored.parties.get(id) is some(depot)
         and depot.stock is some(stock) {
-      (old stored).parties.get(id) == depot
+      ((old stored).parties.get(id) is some(before)
+          and before == Party { ..depot, retired: before.retired })
         or stock_adds_up(stored, saved, id, stock, stored.pool.changed_at)
     }
   }
@@ -65,6 +66,49 @@ pub fn update(
   )
 
   saved
+}
+
+// Asking for the state that a party already has isn't a change, so it leaves the revision alone.
+fn amend_retired(edit stored: Ledger, clock: Moment, party_id: Int, retired: Bool) {
+  spec is_repeat = (old stored).parties.get(party_id)?.retired == retired
+  claim if is_repeat { succeeds and identical(stored, old stored) }
+  claim if succeeds and not is_repeat { stored.pool.revision == old stored.pool.revision + 1 }
+  claim if succeeds { stored.parties.get(party_id)?.retired == retired }
+
+  // No balance, stock or count changes.
+  claim every id: Int {
+    if succeeds and (old stored).parties.get(id) is some(before) {
+      stored.parties.get(id) is some(after)
+        and after.balance == before.balance
+        and after.stock == before.stock
+        and after.counted_at == before.counted_at
+    }
+  }
+
+  if stored.parties.get(party_id)?.retired == retired { return }
+  amend(edit stored, clock, revised => revised.set_retired(party_id, retired))
+}
+
+// Returns the party as it's now stored. Fails with 404 unless it's in that pool of the manager's.
+pub fn set_retired(
+  edit tx: Tx,
+  manager: auth.Owner,
+  pool_id: Int,
+  id: Int,
+  retired: Bool,
+) -> Party {
+  clock = read_clock(edit tx)
+  key = ledger_key(manager, pool_id)
+  (_, saved) = db_group.update(
+    edit tx,
+    key,
+    Ledger {},
+    ledger_tables,
+    Ledger.sums_to_zero,
+    stored => amend_retired(edit stored, clock, id, retired),
+  )
+
+  saved.parties[id]
 }
 
 // A pool's transfers pile up, so a change loads only the new one, under the pool's lock.

@@ -11,8 +11,8 @@
 //   change, and `Ledger.revise` claims that every change raises both.
 // - A pool's balances don't sum to zero. `Ledger.revise` claims that every change keeps the sum,
 //   and the database checks it at each commit.
-// - A saved balance isn't what the saved transfers add up to. Every write goes through one of two
-//   functions in ledger_store.stet that claim it, and the database won't change a saved transfer.
+// - A saved balance isn't what the saved transfers add up to. Every write goes through `amend` or
+//   `Posting.post`, which claim it, and the database won't change a saved transfer.
 // - A depot's stock isn't its last count moved by the transfers since. Those two claim that too,
 //   which holds because `Ledger.revise` dates each change after the last.
 // - A transfer with an impossible year passes for a late one, and so leaves its pallets in a stock.
@@ -31,6 +31,10 @@
 //   transaction, under the pool's lock.
 // - A closed run reopens or changes. `Run.revise` claims that it doesn't, and the database won't
 //   reopen one.
+// - A retired party owes or is owed pallets, so that a plan has to name it or leave it unsettled.
+//   `Ledger.revise` claims that no change leaves one so, and the database checks that too.
+// - Retiring a party or bringing it back moves a balance or a stock. `amend_retired` claims that it
+//   doesn't.
 // - A token works after it's been replaced. An account has room for one, and the database won't
 //   store one for the admin, whose token is a setting.
 // - The list of accounts shows a token or a pool. It reads one table, into an `AccountView`, which
@@ -61,6 +65,7 @@ claim never uses Db.write except [
   accounts.add_routes,
   pools.add_pool,
   ledger_store.update,
+  ledger_store.set_retired,
   ledger_store.record,
   run_store.open,
   run_store.update,

@@ -252,7 +252,8 @@ test "a pool lists its depots and carriers, and only to its manager" {
     listed = pool.get("parties")
     expect listed.int_at("items.0.id") == leeds and listed.text_at("items.0.kind") == "depot"
     expect listed.int_at("items.0.stock") == 40
-    expect listed.json_at("items.1") == `{"id":2,"name":"Swift","kind":"carrier","balance":0}`
+    expect listed.json_at("items.1")
+      == `{"id":2,"name":"Swift","kind":"carrier","balance":0,"retired":false}`
     expect swift == 2 and listed.int_at("items.size") == 2
 
     expect pool.manager.get("/pools").int_at("items.size") == 1
@@ -1358,6 +1359,122 @@ test "a run is only found in its own pool, and by that pool's manager" {
   })
 }
 
+// ## Retired parties
+
+fn TestPool.set_retired(self, id: Int, retired: Bool) -> Reply {
+  @manager.put("{@path}/parties/{id}/retired", json.object().put("retired", retired).finish())
+}
+
+// Leeds (1) is owed 15 pallets by Swift (3). York (2) is settled, and so is Dart (4), by run 1.
+fn add_pool_with_dart(manager: TestClient) -> TestPool {
+  pool = add_pool(manager)
+  (leeds, _) = (pool.add_depot("Leeds", 100), pool.add_depot("York", 30))
+  (swift, dart) = (pool.add_carrier("Swift"), pool.add_carrier("Dart"))
+  _ = pool.transfer(leeds, dart, 20)
+  _ = pool.confirm(pool.open_run().id, 1)
+  _ = pool.transfer(leeds, swift, 15)
+  pool
+}
+
+test "retiring a party or bringing it back raises the revision, and asking again doesn't" {
+  with_server(() => {
+    pool = add_pool_with_dart(add_manager("Ann"))
+    id = each(2, 4)
+    (listed, shown) = (pool.get("parties").body, pool.get("parties").json_at("items.{id - 1}"))
+    for i, retired in [false, true, true, false, false] {
+      reply = pool.set_retired(id, retired)
+      expect reply.status() == 200
+      expect reply.body == shown.replace(`"retired":false`, "\"retired\":{retired}")
+      expect pool.revision() == [7, 8, 8, 9, 9][i]
+    }
+
+    expect pool.get("parties").body == listed
+  })
+}
+
+test "a party can't be retired while it owes or is owed pallets" {
+  with_server(() => {
+    pool = add_pool_with_dart(add_manager("Ann"))
+    before = pool.ledger()
+    for id in [1, 3] {
+      expect refusal_of(pool.set_retired(id, true)) == "409 not_settled"
+      expect pool.set_retired(id, false).status() == 200
+    }
+
+    expect pool.ledger() == before and pool.movements() == ["Swift>Leeds 15"]
+    _ = pool.transfer(3, 1, 14)
+    expect refusal_of(pool.set_retired(3, true)) == "409 not_settled"
+    _ = pool.transfer(3, 1, 1)
+    for id in [1, 3] { expect pool.set_retired(id, true).status() == 200 }
+    expect pool.movements() == []
+  })
+}
+
+test "the database refuses to retire a party that isn't settled" {
+  with_unaudited_server(() => {
+    _ = add_pool_with_dart(add_manager("Ann"))
+    behind_its_back("update party set retired = true where id = 4")
+    expect behind_its_back("update party set retired = true where id = 3") fails error.Error {
+      status: 400,
+      ..,
+    }
+  })
+}
+
+test "only a pool's manager retires its parties, and only by a true or a false" {
+  with_server(() => {
+    pool = add_pool_with_dart(add_manager("Ann"))
+    _ = pool.set_retired(4, true)
+    before = (pool.ledger(), pool.get("parties?all=true").body)
+
+    intruder = TestPool { manager: add_manager("Bo"), path: pool.path }
+    south = add_pool(pool.manager, "South")
+    for retired in [false, true] {
+      for (tried, id) in [(intruder, 4), (south, 4), (pool, 99)] {
+        expect tried.set_retired(id, retired).status() == 404
+      }
+    }
+
+    for body in [
+      "",
+      `{}`,
+      `{"retired":"no"}`,
+      `{"retired":"false"}`,
+      `{"retired":null}`,
+      `{"retired":0}`,
+    ] {
+      expect pool.manager.put("{pool.path}/parties/4/retired", body).status() == 400
+    }
+
+    expect pool.set_retired(3, false).status() == 200
+    expect (pool.ledger(), pool.get("parties?all=true").body) == before
+  })
+}
+
+test "a repeated retirement gets its first reply, and doesn't retire a party that's been brought back" {
+  with_server(() => {
+    pool = add_pool_with_dart(add_manager("Ann"))
+    first = pool.with_key("k").set_retired(4, true)
+    _ = pool.set_retired(4, false)
+    expect pool.with_key("k").set_retired(4, true).body == first.body
+    expect refusal_of(pool.with_key("k").set_retired(2, true)) == "409 key_reused"
+    expect pool.get("parties").json_at("items.3.retired") == "false" and pool.revision() == 9
+  })
+}
+
+test "a party from before there was retiring isn't retired, and can be" {
+  inserts: List<Sql> = [
+    "insert into pool (manager_id, name, revision) values (1, 'North', 1)",
+    "insert into party (manager_id, pool_id, name, balance) values (1, 1, 'Dart', 0)",
+  ]
+
+  test_db.run(main, database.Migrations.steps[..19], inserts: inserts, () => {
+    pool = TestPool { manager: admin(), path: "/pools/1" }
+    expect pool.get("parties").json_at("items.0.retired") == "false"
+    expect pool.set_retired(1, true).json_at("retired") == "true" and pool.revision() == 2
+  })
+}
+
 // ## Generated histories
 
 // Parties 1 and 2 are depots, and 3 and 4 are carriers.
@@ -1651,6 +1768,7 @@ fn set_up_manager(name: Str) -> Customer {
   _ = pool.get("runs/{pool.post("runs", `{}`).int_at("id")}")
   _ = pool.get("runs?after={pool.get("runs?limit=1").text_at("next")}")
   _ = pool.count_yard(depot, 4)
+  _ = pool.set_retired(pool.add_carrier("{name} leaver"), true)
   _ = add_pool(pool.manager, "{name} too")
   _ = pool.manager.get("/pools?after={pool.manager.get("/pools?limit=1").text_at("next")}")
   _ = admin().get("/accounts?after={admin().get("/accounts?limit=1").text_at("next")}")
@@ -1693,6 +1811,7 @@ test "nothing that another manager is sent depends on what's in my pool" {
       _ = tried.transfer(york, rapid, 2)
       _ = tried.transfer(leeds, swift, 10)
       _ = tried.count_yard(leeds, 1)
+      _ = tried.set_retired(swift, true)
       _ = tried.post("parties", `{"name":"York","kind":"carrier"}`)
       for revision in [4, 5] { _ = tried.get("plan.csv?revision={revision}") }
     }

@@ -18,6 +18,7 @@ pub fn add_routes(edit router: http.Router<Text>) {
   router.change("POST /pools/:pool_id/parties", add_party)
   router.query("GET /pools/:pool_id/parties", list_parties)
   router.change("PUT /pools/:pool_id/parties/:id/stock", count_yard)
+  router.change("PUT /pools/:pool_id/parties/:id/retired", set_retired)
 }
 
 pub data StoredParty is Row { id: Int, party: Party }
@@ -35,6 +36,7 @@ data PartyView is Json {
   balance: Int,
   stock: Stock?,
   counted_at: Moment?,
+  retired: Bool,
 }
 
 fn view(id: Int, party: Party) -> PartyView {
@@ -45,6 +47,7 @@ fn view(id: Int, party: Party) -> PartyView {
     balance: party.balance,
     stock: party.stock,
     counted_at: party.counted_at,
+    retired: party.retired,
   }
 }
 
@@ -83,6 +86,18 @@ fn count_yard(
   })
 
   view(id, saved.parties[id])
+}
+
+data Retirement is Json { retired: Bool }
+
+fn set_retired(
+  manager: SignedIn<Text>,
+  edit tx: Tx,
+  pool_id: Int,
+  id: Int,
+  wanted: Retirement,
+) -> PartyView {
+  view(id, ledger_store.set_retired(edit tx, manager.owner(), pool_id, id, wanted.retired))
 }
 
 data PartyList is Json { items: List<PartyView> }

@@ -34,6 +34,7 @@ data NewCarried is Row { pool_id: Int, run_id: Int, party_id: Int, balance: Int 
 // Returns the new run's id. Fails with 404 unless the pool is the manager's.
 pub fn open(edit tx: Tx, manager: auth.Owner, pool_id: Int, reviewed: Int?) -> Int {
   claim ledger_store.update never called and ledger_store.record never called
+  claim ledger_store.set_retired never called
 
   // The lock comes first, so that the parties are those of the revision.
   ledger_store.lock(edit tx, manager, pool_id)

@@ -150,6 +150,7 @@ fn close_run(
   run_id: Int,
 ) -> http.Noted<db.NoNote, RunKey> {
   claim ledger_store.update never called and ledger_store.record never called
+  claim ledger_store.set_retired never called
 
   key = RunKey { pool_id, run_id }
   _ = run_store.update(edit tx, manager.owner(), key, run => run.close())
