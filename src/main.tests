@@ -433,7 +433,15 @@ test "a yard count replaces the stock, and includes the exchanges before it" {
 }
 
 data ListedTransfer { from_id: Int, to_id: Int, pallets: Int, exchanged_at: Moment }
-data ListedParty { id: Int, balance: Int, stock: Int? = none, counted_at: Moment? = none }
+
+data ListedParty {
+  id: Int,
+  balance: Int,
+  stock: Int? = none,
+  counted_at: Moment? = none,
+  retired: Bool,
+}
+
 ListedTransfer is Json
 ListedParty is Json
 
@@ -441,8 +449,8 @@ fn TestPool.transfers(self) -> List<ListedTransfer> {
   json.decode<List<ListedTransfer>>(@get("transfers").json_at("items"))
 }
 
-fn TestPool.parties(self) -> List<ListedParty> {
-  json.decode<List<ListedParty>>(@get("parties").json_at("items"))
+fn TestPool.parties(self, query: Str = "?all=true") -> List<ListedParty> {
+  json.decode<List<ListedParty>>(@get("parties{query}").json_at("items"))
 }
 
 test "when counts and transfers race, the stock is the last count less the transfers dated from then on" {
@@ -1392,6 +1400,19 @@ test "retiring a party or bringing it back raises the revision, and asking again
   })
 }
 
+test "a retired party is only listed when all are asked for" {
+  with_server(() => {
+    pool = add_pool_with_dart(add_manager("Ann"))
+    expect pool.parties("").map(party => party.retired) == [false, false, false, false]
+    for id in [4, 2] { _ = pool.set_retired(id, true) }
+
+    for query in ["", "?all=false"] { expect pool.parties(query).map(party => party.id) == [1, 3] }
+    expect pool.parties("?all=true").map(party => (party.id, party.retired))
+      == [(1, false), (2, true), (3, false), (4, true)]
+    expect pool.get("parties?all=maybe").status() == 400
+  })
+}
+
 test "a party can't be retired while it owes or is owed pallets" {
   with_server(() => {
     pool = add_pool_with_dart(add_manager("Ann"))
@@ -1425,7 +1446,7 @@ test "only a pool's manager retires its parties, and only by a true or a false" 
   with_server(() => {
     pool = add_pool_with_dart(add_manager("Ann"))
     _ = pool.set_retired(4, true)
-    before = (pool.ledger(), pool.get("parties?all=true").body)
+    before = pool.ledger()
 
     intruder = TestPool { manager: add_manager("Bo"), path: pool.path }
     south = add_pool(pool.manager, "South")
@@ -1447,7 +1468,7 @@ test "only a pool's manager retires its parties, and only by a true or a false" 
     }
 
     expect pool.set_retired(3, false).status() == 200
-    expect (pool.ledger(), pool.get("parties?all=true").body) == before
+    expect pool.ledger() == before
   })
 }
 
@@ -1769,6 +1790,7 @@ fn set_up_manager(name: Str) -> Customer {
   _ = pool.get("runs?after={pool.get("runs?limit=1").text_at("next")}")
   _ = pool.count_yard(depot, 4)
   _ = pool.set_retired(pool.add_carrier("{name} leaver"), true)
+  _ = pool.get("parties?all=true")
   _ = add_pool(pool.manager, "{name} too")
   _ = pool.manager.get("/pools?after={pool.manager.get("/pools?limit=1").text_at("next")}")
   _ = admin().get("/accounts?after={admin().get("/accounts?limit=1").text_at("next")}")

@@ -102,10 +102,12 @@ fn set_retired(
 
 data PartyList is Json { items: List<PartyView> }
 
+// Retired parties are left out, unless `all` are asked for.
+data Listing is http.Query { all: Bool = false }
+
 // This has no pages, so that the balances are all from one moment and sum to zero.
-fn list_parties(manager: SignedIn<Text>, edit tx: Tx, pool_id: Int) -> PartyList {
+fn list_parties(manager: SignedIn<Text>, edit tx: Tx, pool_id: Int, listing: Listing) -> PartyList {
   _ = pools.find(edit tx, manager.owner(), pool_id)
-  PartyList {
-    items: in_pool(edit tx, manager.owner(), pool_id).map(row => view(row.id, row.party)),
-  }
+  views = in_pool(edit tx, manager.owner(), pool_id).map(row => view(row.id, row.party))
+  PartyList { items: views.filter(party => listing.all or not party.retired) }
 }
