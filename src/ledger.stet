@@ -103,6 +103,13 @@ pub fn Ledger.revise<T: Owned>(
   claim if succeeds and (old self).names_differ() { @names_differ() }
   claim if succeeds and (old self).retired_are_settled() { @retired_are_settled() }
 
+  // All that can happen to a retired party is that it's brought back, just as it was.
+  claim every id: Int {
+    if succeeds and (old @parties).get(id) is some(before) and before.retired {
+      @parties.get(id) is some(after) and after == Party { ..before, retired: after.retired }
+    }
+  }
+
   now = max(clock, @pool.changed_at + 1us)
   if now == @pool.changed_at { panic("the pool's last change is at the very end of time") }
 
@@ -147,7 +154,10 @@ pub fn Ledger.add_party(edit self, name: Str, stock: Stock?) {
 pub fn Ledger.count_yard(edit self, depot_id: Int, stock: Stock) {
   claim every id: Int { @balance_of(id) == (old self).balance_of(id) }
   claim every id: Int { id == depot_id or @parties.get(id) == (old @parties).get(id) }
-  claim succeeds == ((old @parties).get(depot_id)?.stock is not none)
+  claim succeeds
+    == ((old @parties).get(depot_id) is some(party)
+      and party.stock is not none
+      and not party.retired)
   claim if succeeds {
     @parties.get(depot_id) is some(depot)
       and depot.stock == stock
@@ -155,6 +165,7 @@ pub fn Ledger.count_yard(edit self, depot_id: Int, stock: Stock) {
   }
 
   edit depot = @parties.get(depot_id) else fail error.not_found()
+  if depot.retired { fail party_retired() }
   if depot.kind() != :depot {
     fail error.conflict("a carrier has no yard", code: "not_a_depot")
   }
@@ -200,6 +211,8 @@ pub fn Ledger.record(edit self, new: NewTransfer) -> Transfer {
     == (at <= now
       and (new.exchanged_at is none or at >= Moment.from_seconds(946_684_800))
       and new.from_id != new.to_id
+      and (old @parties).get(new.from_id)?.retired == false
+      and (old @parties).get(new.to_id)?.retired == false
       and (old self).has_room(new.from_id, -new.pallets, at)
       and (old self).has_room(new.to_id, new.pallets, at))
 
@@ -211,6 +224,11 @@ pub fn Ledger.record(edit self, new: NewTransfer) -> Transfer {
   exchanged_at = new.exchanged_at else @pool.changed_at
   error.check(exchanged_at <= @pool.changed_at, "exchanged_at is in the future", code: "in_future")
   error.check(from_id != to_id, "a transfer needs two different parties", code: "same_party")
+
+  if @is_retired(from_id) or @is_retired(to_id) {
+    _ = (@party(from_id), @party(to_id))  // An outsider's refusal comes first.
+    fail party_retired()
+  }
 
   giver = @party(from_id).after_receiving(-pallets, exchanged_at)
   taker = @party(to_id).after_receiving(pallets, exchanged_at)
@@ -248,6 +266,8 @@ fn Ledger.party(self, id: Int) -> Party {
     else fail error.new(422, "both parties have to be in the pool", code: "unknown_party")
 }
 
+fn Ledger.is_retired(self, id: Int) -> Bool { @parties.get(id)?.retired == true }
+
 // `pallets` is negative for the party that hands them over.
 fn Party.after_receiving(self, pallets: Balance, exchanged_at: Moment) -> Party {
   var after = Party { ..copy self, balance: Balance.of(@balance - pallets) else fail too_many() }
@@ -262,6 +282,10 @@ fn Party.after_receiving(self, pallets: Balance, exchanged_at: Moment) -> Party 
   }
 
   after
+}
+
+fn party_retired() -> error.Error {
+  error.conflict("a retired party has to be brought back first", code: "party_retired")
 }
 
 fn too_many() -> error.Error {

@@ -12,6 +12,15 @@ test "a full pool takes no more parties" {
   expect pool.add_party("one too many", none) fails error.Error { status: 409, .. }
 }
 
+test "a retired party still counts toward a full pool" {
+  var pool = Ledger {}
+  for id in 1..=max_parties {
+    pool.parties[id] = Party { name: "{id}", stock: none, counted_at: none, retired: true }
+  }
+
+  expect pool.add_party("one too many", none) fails error.Error { status: 409, .. }
+}
+
 test "a count is dated after a transfer that got the lock first, though it read the clock first" {
   var pool = Ledger {}
   pool.parties[1] = Party { name: "Leeds", stock: 10, counted_at: noon }

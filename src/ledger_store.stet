@@ -165,6 +165,13 @@ fn Posting.post(edit self, clock: Moment, new: NewTransfer) {
     @ledger.parties.get(new.from_id)?.stock is some(left) and left == held - new.pallets
   }
 
+  // No transfer names a party that's retired.
+  claim every id: Int {
+    if succeeds and (old @ledger).parties.get(id)?.retired == true and @transfer is some(added) {
+      added.from_id != id and added.to_id != id
+    }
+  }
+
   // A saved transfer is never replaced.
   claim if succeeds { old @transfer is none }
 

@@ -35,6 +35,8 @@
 //   `Ledger.revise` claims that no change leaves one so, and the database checks that too.
 // - Retiring a party or bringing it back moves a balance or a stock. `amend_retired` claims that it
 //   doesn't.
+// - A transfer or a count is recorded for a retired party. `Posting.post` and `Ledger.revise` claim
+//   that none is, and they take turns with retiring under the pool's lock.
 // - A token works after it's been replaced. An account has room for one, and the database won't
 //   store one for the admin, whose token is a setting.
 // - The list of accounts shows a token or a pool. It reads one table, into an `AccountView`, which

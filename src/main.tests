@@ -50,6 +50,20 @@ const audits: List<db.Step> = [
     "transfer",
     "not exists (select from transfer where pool_id = new.pool_id and id > new.id)",
   ),
+  db_rules.on_insert(
+    "retired_party_has_no_transfer",
+    "transfer",
+    "not exists (select from party where id in (new.from_id, new.to_id) and retired)",
+  ),
+  db_rules.on_update(
+    "retired_party_is_kept_as_it_was",
+    "party",
+    """
+      not (old.retired or new.retired) or new.balance = old.balance
+        and new.stock is not distinct from old.stock
+        and new.counted_at is not distinct from old.counted_at
+      """,
+  ),
 ]
 
 fn with_server(scene: fn()) { test_db.run(main, database.Migrations.steps + audits, scene) }
@@ -1493,6 +1507,102 @@ test "a party from before there was retiring isn't retired, and can be" {
     pool = TestPool { manager: admin(), path: "/pools/1" }
     expect pool.get("parties").json_at("items.0.retired") == "false"
     expect pool.set_retired(1, true).json_at("retired") == "true" and pool.revision() == 2
+  })
+}
+
+test "party_retired comes before the other 409s of a transfer or a count, and after its other refusals" {
+  with_server(() => {
+    pool = add_pool_with_dart(add_manager("Ann"))
+    for id in [2, 4] { _ = pool.set_retired(id, true) }
+    before = pool.ledger()
+
+    refused: List<(Reply, Text)> = [
+      (pool.transfer(3, 4, 5), "409 party_retired"),
+      (pool.transfer(4, 3, 5, "2026-12-01T09:00:00Z"), "409 party_retired"),
+      (pool.transfer(1, 4, 500), "409 party_retired"),
+      (pool.transfer(2, 3, 500), "409 party_retired"),
+      (pool.transfer(4, 3, 1_000_000_000), "409 party_retired"),
+      (pool.transfer(2, 4, 5), "409 party_retired"),
+      (pool.transfer(4, 4, 5), "400 same_party"),
+      (pool.transfer(4, 3, 5, "1999-12-01T09:00:00Z"), "400 too_old"),
+      (pool.transfer(4, 3, 5, "2072-12-01T09:00:00Z"), "400 in_future"),
+      (pool.transfer(4, 99, 5), "422 unknown_party"),
+      (pool.transfer(99, 4, 5), "422 unknown_party"),
+      (pool.transfer(2, 99, 500), "422 unknown_party"),
+      (pool.transfer(1, 99, 500), "409 not_enough_stock"),  // Neither of these is retired.
+      (pool.count_yard(2, 10), "409 party_retired"),
+      (pool.count_yard(4, 10), "409 party_retired"),
+    ]
+
+    expect refused.map(it => refusal_of(it.0)) == refused.map(it => it.1)
+    expect pool.transfer(3, 4, 0).status() == 400 and pool.count_yard(2, -1).status() == 400
+    expect pool.ledger() == before
+  })
+}
+
+test "a retired party stays in the past, out of plans and new runs, and comes back as it was" {
+  with_server(() => {
+    pool = add_pool_with_dart(add_manager("Ann"))
+    expect pool.revision() == 7 and pool.stock(0) == 85 and pool.movements() == ["Swift>Leeds 15"]
+    (transfers, run, york) = (pool.get("transfers").body, pool.run(1), pool.parties()[1])
+
+    for _ in 0..2 {
+      expect pool.set_retired(4, true).status() == 200 and pool.revision() == 8
+    }
+
+    expect pool.parties("").map(party => party.id) == [1, 2, 3]
+    expect pool.get("plan").int_at("revision") == 8 and pool.movements() == ["Swift>Leeds 15"]
+    expect refusal_of(pool.get("plan.csv?revision=7")) == "409 stale_plan"
+    expect pool.get("transfers").body == transfers and pool.transfers().size == 3
+    expect pool.run(1) == run and run.trips() == ["Dart>Leeds 20"] and run.status == "closed"
+    expect refusal_of(pool.post("parties", `{"name":"dart","kind":"carrier"}`)) == "409 name_taken"
+
+    expect pool.set_retired(2, true).status() == 200 and pool.revision() == 9
+    kill()
+    start([])
+    expect refusal_of(pool.count_yard(2, 10)) == "409 party_retired"
+    expect pool.parties("").map(party => party.id) == [1, 3] and pool.parties()[1].stock == 30
+
+    expect json.decode<ListedParty>(pool.set_retired(2, false).body) == york
+    expect pool.revision() == 10
+    expect pool.transfer(2, 3, 10).status() == 201 and pool.stock(1) == 20
+    expect pool.get("plan").int_at("revision") == 11
+    expect pool.movements() == ["Swift>Leeds 15", "Swift>York 10"]
+    expect not pool.get("plan.csv").contains("Dart")
+
+    next = pool.open_run()
+    expect next.trips() == pool.movements() and next.carried == []
+  })
+}
+
+test "an open run keeps a retired party's movement, which is confirmed once it's brought back" {
+  with_server(() => {
+    pool = add_pool_with_dart(add_manager("Ann"))
+    run = pool.open_run()
+    sheet = pool.sheet(run.id).body
+    _ = pool.transfer(3, 1, 15)
+    id = each(1, 3)
+    expect pool.set_retired(id, true).status() == 200
+
+    before = pool.ledger()
+    expect refusal_of(pool.confirm(run.id, 1, `{"pallets":16}`)) == "409 more_than_planned"
+    expect refusal_of(pool.confirm(run.id, 1)) == "409 party_retired"
+    expect pool.ledger() == before and pool.run(run.id) == run and pool.sheet(run.id).body == sheet
+
+    _ = pool.set_retired(id, false)
+    expect pool.confirm(run.id, 1).status() == 201
+  })
+}
+
+test "a run's sheet still checks the stock of a depot that has been retired" {
+  with_server(() => {
+    pool = add_pool(add_manager("Ann"))
+    (leeds, swift) = (pool.add_depot("Leeds", 0), pool.add_carrier("Swift"))
+    _ = pool.transfer(swift, leeds, 10)
+    run = pool.open_run()
+    _ = pool.transfer(leeds, swift, 10)
+    expect pool.set_retired(leeds, true).status() == 200
+    expect pool.sheet(run.id).json_at("depots") == `[{"id":1,"name":"Leeds","short_by":10}]`
   })
 }
 
