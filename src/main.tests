@@ -1606,6 +1606,48 @@ test "a run's sheet still checks the stock of a depot that has been retired" {
   })
 }
 
+test "of a retirement and a transfer that race just one is saved, and a count only comes before it" {
+  set_time_limit(5m)
+  with_server(() => {
+    pool = add_pool(add_manager("ann"))
+    (york, swift) = (pool.add_depot("York", 30), pool.add_carrier("Swift"))
+    first = each(0..3)
+    replies = simulate(only: [], () => tasks.map_index(3, i => match (first + i) % 3 {
+      0 => pool.set_retired(york, true)
+      1 => pool.transfer(york, swift, 5)
+      else => pool.count_yard(york, 10)
+    }))
+
+    [retirement, transfer, count] =
+      [0, 1, 2].map(kind => replies[(kind + 3 - first) % 3]) else panic("there are three")
+    if retirement.status() == 200 {
+      expect refusal_of(transfer) == "409 party_retired" and pool.transfers() == []
+      expect pool.parties()[0] == json.decode<ListedParty>(retirement.body)
+      expect count.status() == if retirement.int_at("stock") == 10 { 200 } else { 409 }
+    } else {
+      expect refusal_of(retirement) == "409 not_settled" and not pool.parties()[0].retired
+      expect transfer.status() == 201 and count.status() == 200
+    }
+
+    expect pool.revision() == 2 + replies.count(reply => reply.status() < 300)
+  })
+}
+
+test "a party that's retired or brought back several times at once raises the revision once" {
+  set_time_limit(5m)
+  with_server(() => {
+    pool = add_pool(add_manager("ann"))
+    dart = pool.add_carrier("Dart")
+    retired = each(true, false)
+    _ = pool.set_retired(dart, not retired)
+    revision = pool.revision()
+    statuses =
+      simulate(only: [], () => tasks.map_index(3, _ => pool.set_retired(dart, retired).status()))
+    expect statuses == [200, 200, 200] and pool.revision() == revision + 1
+    expect pool.parties()[0].retired == retired
+  })
+}
+
 // ## Generated histories
 
 // Parties 1 and 2 are depots, and 3 and 4 are carriers.
@@ -1619,11 +1661,16 @@ type Action =
   | hand_over(from_id: PartyId, to_id: PartyId, pallets: FewPallets, hours_late: HoursLate)
   | mistype_year(from_id: PartyId, to_id: PartyId, pallets: FewPallets, year: Year)
   | count(depot_id: DepotId, stock: FewPallets)
+  | set_retired(id: PartyId, retired: Bool)
   | restart
   | lose_last_change
 
 // A model that keeps no totals. It works each one out from all that has been reported.
-data Diary { transfers: List<ListedTransfer> = [], counts: Map<Int, (Int, Moment)> = Map() }
+data Diary {
+  transfers: List<ListedTransfer> = [],
+  counts: Map<Int, (Int, Moment)> = Map(),
+  retired: Set<Int> = Set(),
+}
 
 fn Diary.received(self, id: Int, since: Moment = Moment.epoch()) -> Int {
   recent = @transfers.filter(transfer => transfer.exchanged_at >= since)
@@ -1643,12 +1690,46 @@ fn Diary.report(edit self, pool: TestPool, transfer: ListedTransfer, at: Str?) {
   after.transfers.push(transfer)
   is_possible = from_id != to_id and "{exchanged_at}" >= "2000" and exchanged_at <= Clock.now()
   is_overdrawn = (after.stock(from_id) else 0) < 0
+  is_retired = @retired.has(from_id) or @retired.has(to_id)
 
   revision = pool.revision()
-  status = pool.transfer(from_id, to_id, pallets, at).status()
-  expect status == if not is_possible { 400 } else if is_overdrawn { 409 } else { 201 }
+  reply = pool.transfer(from_id, to_id, pallets, at)
+  status = reply.status()
+  expect status
+    == if not is_possible { 400 } else if is_retired or is_overdrawn { 409 } else { 201 }
+  if status == 409 {
+    expect (reply.text_at("code") == "party_retired") == is_retired
+  }
+
   expect pool.revision() == revision + if status == 201 { 1 } else { 0 }
   if status == 201 { self = after }
+}
+
+// Sends the count, and adds it to the diary if it should be accepted.
+fn Diary.count(edit self, pool: TestPool, depot_id: Int, stock: Int) {
+  reply = pool.count_yard(depot_id, stock)
+  if @retired.has(depot_id) {
+    expect refusal_of(reply) == "409 party_retired"
+    return
+  }
+
+  expect reply.status() == 200
+  @counts[depot_id] = (stock, Clock.now())
+}
+
+// The same for retiring a party or bringing it back.
+fn Diary.set_retired(edit self, pool: TestPool, id: Int, retired: Bool) {
+  (revision, was_retired) = (pool.revision(), @retired.has(id))
+  reply = pool.set_retired(id, retired)
+  if retired and @received(id) != 0 {
+    expect refusal_of(reply) == "409 not_settled"
+  } else {
+    expect reply.status() == 200
+    if retired { @retired.add(id) } else { @retired.retain(other => other != id) }
+  }
+
+  expect pool.revision() == revision + if @retired.has(id) == was_retired { 0 } else { 1 }
+  expect pool.parties("").map(party => party.id) == [1, 2, 3, 4].filter(it => not @retired.has(it))
 }
 
 const model_names: List<Text> = ["Leeds", "York", "Swift", "=Rapid"]
@@ -1673,6 +1754,7 @@ fn expect_plan_to_settle(pool: TestPool, diary: Diary) {
   for i, row in rows {
     (from_id, to_id) = (id_named(row[1]), id_named(row[2]))
     pallets = row[3].to_int() else panic("pallets are a number")
+    expect not diary.retired.has(from_id) and not diary.retired.has(to_id)
     expect row[0] == "{i + 1}" and row[4..] == ["{from_id}", "{to_id}"]
     expect ["step", "from_id", "to_id", "pallets"].map(key => plan.int_at("movements.{i}.{key}"))
       == [i + 1, from_id, to_id, pallets]
@@ -1713,10 +1795,8 @@ test "the server agrees with a plain diary of transfers and counts" (actions: [A
           exchanged_at = time.parse(at) else panic("every year has that day")
           diary.report(pool, ListedTransfer { from_id, to_id, pallets, exchanged_at }, at)
         }
-        :count(depot_id, stock) => {
-          expect pool.count_yard(depot_id, stock).status() == 200
-          diary.counts[depot_id] = (stock, Clock.now())
-        }
+        :count(depot_id, stock) => diary.count(pool, depot_id, stock)
+        :set_retired(id, retired) => diary.set_retired(pool, id, retired)
         :restart => {
           kill()
           start([])
@@ -1727,8 +1807,8 @@ test "the server agrees with a plain diary of transfers and counts" (actions: [A
         }
       }
 
-      expect pool.parties().map(party => (party.balance, party.stock))
-        == [1, 2, 3, 4].map(id => (-diary.received(id), diary.stock(id)))
+      expect pool.parties().map(party => (party.balance, party.stock, party.retired))
+        == [1, 2, 3, 4].map(id => (-diary.received(id), diary.stock(id), diary.retired.has(id)))
       expect_plan_to_settle(pool, diary)
     }
   })
@@ -1741,6 +1821,7 @@ type RunAction =
   | confirm(step: PartyId)
   | deliver(step: DepotId, pallets: FewPallets)
   | close
+  | set_retired(id: PartyId, retired: Bool)
   | restart
 
 // What a party would hand over in a run that was opened now.
@@ -1772,6 +1853,10 @@ fn Diary.open_run(self, pool: TestPool, edit runs: List<ListedRun>) {
     gets = run.movements.filter(movement => movement.to_id == id).sum(movement => movement.pallets)
     expect taken_from(run.movements, id) == @due(id) and gets <= max(-@received(id), 0)
     balance = -@received(id) + @due(id) - gets
+    if @retired.has(id) {
+      expect taken_from(run.movements, id) == 0 and gets == 0 and balance == 0
+    }
+
     if balance != 0 {
       carried.push(ListedBalance { id, name: model_names[id - 1], balance })
     }
@@ -1798,6 +1883,8 @@ fn Diary.confirm(edit self, pool: TestPool, edit run: ListedRun, step: Int, shor
     expect refusal_of(reply) == "409 run_closed"
   } else if pallets > planned {
     expect refusal_of(reply) == "409 more_than_planned"
+  } else if @retired.has(from_id) or @retired.has(to_id) {
+    expect refusal_of(reply) == "409 party_retired"
   } else if @stock(from_id) is some(stock) and stock < pallets {
     expect refusal_of(reply) == "409 not_enough_stock"
   } else {
@@ -1858,10 +1945,8 @@ test "runs agree with the diary, whatever is recorded while they're open" (
           ListedTransfer { from_id, to_id, pallets, exchanged_at: Clock.now() },
           none,
         )
-        :count(depot_id, stock) => {
-          expect pool.count_yard(depot_id, stock).status() == 200
-          diary.counts[depot_id] = (stock, Clock.now())
-        }
+        :count(depot_id, stock) => diary.count(pool, depot_id, stock)
+        :set_retired(id, retired) => diary.set_retired(pool, id, retired)
         :open => diary.open_run(pool, edit runs)
         :confirm(step) => diary.confirm(pool, edit runs[latest], step, none)
         :deliver(step, pallets) => diary.confirm(pool, edit runs[latest], step, pallets)
@@ -1875,8 +1960,8 @@ test "runs agree with the diary, whatever is recorded while they're open" (
         }
       }
 
-      expect pool.parties().map(party => (party.balance, party.stock))
-        == [1, 2, 3, 4].map(id => (-diary.received(id), diary.stock(id)))
+      expect pool.parties().map(party => (party.balance, party.stock, party.retired))
+        == [1, 2, 3, 4].map(id => (-diary.received(id), diary.stock(id), diary.retired.has(id)))
       expect pool.transfers().size == diary.transfers.size
       expect runs.map(run => pool.run(run.id)) == runs
       expect_sheet_to_be_safe(pool, diary, runs[runs.size - 1])
