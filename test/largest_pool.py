@@ -1,8 +1,8 @@
 #!/usr/bin/env python3
 """Fills pools through two copies of the built server at once, and carries out their plans and runs.
 
-It also races transfers with yard counts and with each other, since a real clock and real locks can
-put those out of order, and pages through a long list of accounts.
+It also races transfers with yard counts, with retirements and with each other, since a real clock
+and real locks can put those out of order, and pages through a long list of accounts.
 
 It confirms the first 50 movements of the largest run, or as many as its argument says.
 """
@@ -174,6 +174,60 @@ def make_short_run(token, pool):
         assert closed == {**made, "status": "closed"}
 
 
+def set_retired(token, pool, party_id, retired, copy=0, status=200):
+    path = f"{pool}/parties/{party_id}/retired"
+    return call(token, path, {"retired": retired}, copy=copy, status=status, method="PUT")
+
+
+def retire_the_settled(token, pool):
+    """Retires each party of a full pool that's settled, and then opens a run without them."""
+    before = call(token, f"{pool}/parties")["items"]
+    settled = [depot["id"] for depot in before if depot["balance"] == 0]
+    unsettled = [depot for depot in before if depot["balance"] != 0]
+    assert settled and unsettled
+
+    began = time.monotonic()
+    at_once(lambda i: set_retired(token, pool, settled[i], True, copy=i), len(settled))
+    print(f"{len(settled)} parties retired in {time.monotonic() - began:.3f} s")
+    assert set_retired(token, pool, unsettled[0]["id"], True, status=409)["code"] == "not_settled"
+    assert call(token, f"{pool}/parties")["items"] == unsettled
+    everyone = call(token, f"{pool}/parties?all=true")["items"]
+    assert everyone == [{**depot, "retired": depot["id"] in settled} for depot in before]
+    refusal = call(token, f"{pool}/parties", {"name": "Swift", "kind": "carrier"}, status=409)
+    assert refusal["code"] == "pool_full"
+
+    # Some short depots find their pallets, so that there's something to move.
+    for depot in [depot for depot in unsettled if depot["stock"] < -depot["balance"]][:5]:
+        path = f"{pool}/parties/{depot['id']}/stock"
+        call(token, path, {"stock": -depot["balance"]}, status=200, method="PUT")
+
+    run = call(token, f"{pool}/runs", {})
+    named = {movement[side] for movement in run["movements"] for side in ("from_id", "to_id")}
+    assert (named | {depot["id"] for depot in run["carried"]}).isdisjoint(settled)
+
+
+def race_retirements(token, rounds):
+    pool = f"/pools/{call(token, '/pools', {'name': 'West'})['id']}"
+    swift = call(token, f"{pool}/parties", {"name": "Swift", "kind": "carrier"})["id"]
+    for number in range(rounds):
+        body = {"name": f"Depot {number}", "kind": "depot", "stock": 30}
+        depot = call(token, f"{pool}/parties", body)["id"]
+        stock = f"{pool}/parties/{depot}/stock"
+        sides = {"from_id": depot, "to_id": swift, "pallets": 5}
+        requests = [
+            lambda: set_retired(token, pool, depot, True, status=(200, 409)),
+            lambda: call(token, f"{pool}/transfers", sides, copy=1, status=(201, 409)),
+            lambda: call(token, stock, {"stock": 10}, copy=1, status=(200, 409), method="PUT"),
+        ]
+        retirement, transfer, count = at_once(lambda i: requests[i](), 3)
+        shown = call(token, f"{pool}/parties?all=true")["items"][-1]
+        if shown["retired"]:
+            assert shown == retirement and transfer["code"] == "party_retired"
+            assert ("code" in count) == (shown["stock"] == 30)
+        else:
+            assert retirement["code"] == "not_settled" and shown["balance"] == 5
+
+
 def race_counts_with_transfers(token, rounds):
     pool = f"/pools/{call(token, '/pools', {'name': 'South'})['id']}"
     leeds = call(token, f"{pool}/parties", {"name": "Leeds", "kind": "depot", "stock": 1000})["id"]
@@ -228,6 +282,7 @@ def check():
     list_accounts(1000)
     race_counts_with_transfers(token, 300)
     race_transfers(token, 400)
+    race_retirements(token, 100)
     rng = random.Random(1)
 
     # Large amounts leave few groups that sum to zero, so each search runs for as long as it may.
@@ -244,6 +299,7 @@ def check():
     assert refusal["code"] == "pool_full"
     open_the_plan(token, pool, plan)
     make_short_run(token, pool)
+    retire_the_settled(token, pool)
 
     # With everyday amounts, the limited search saves many of the 59 movements.
     _, plan = settle(token, [rng.randint(1, 300) for _ in range(60)])
