@@ -97,7 +97,7 @@ pub fn outcome(rows: [StoredParty], revision: Int) -> Outcome {
     }
   }
 
-  // Pallets only go from a party that owes to one that's owed.
+  // Pallets only go from a party that owes to one that's owed, and so no retired party is named.
   claim if are_distinct(rows) and result is :ready(shown) {
     every movement in shown.movements {
       every row in rows {

@@ -71,6 +71,17 @@ pub fn opening(rows: [StoredParty], revision: Int) -> Opening {
     }
   }
 
+  // A party that's settled, as every retired one is, isn't named at all.
+  claim if are_distinct(rows) {
+    every row in rows {
+      if row.party.balance == 0 {
+        (every movement in result.movements {
+          movement.from_id != row.id and movement.to_id != row.id
+        }) and every carried in result.carried { carried.id != row.id }
+      }
+    }
+  }
+
   // If the pool has a plan, the run is that plan.
   claim if plan_view.outcome(rows, revision) returns :ready(plan) {
     result.movements == plan.movements and result.carried.is_empty()
