@@ -96,7 +96,7 @@
 - `party_retired` comes before a transfer's or a count's other 409s, and after their other refusals.
   So counting a retired carrier gets it, and a transfer between a retired party and an outsider gets 422.
 - A retired party's name stays taken, and it counts toward the 1,000 parties.
-- The list of parties takes `all=true` or `all=false`. Any other value gets 400.
+- The list of parties gets 400 if its `all` is empty, or can't be read as true or false.
 - The CSV's columns are `step,from,to,pallets,from_id,to_id`. The ids are the JSON's, in plain digits.
 - In the CSV, a name has a ' before it if a spreadsheet might run or convert it, as it might any name
   with a digit. The JSON has each name as it is.
