@@ -181,10 +181,20 @@ def set_retired(token, pool, party_id, retired, copy=0, status=200):
 
 def retire_the_settled(token, pool):
     """Retires each party of a full pool that's settled, and then opens a run without them."""
+    depots = call(token, f"{pool}/parties")["items"]
+    owing = [depot for depot in depots if depot["balance"] < 0]
+    owed = [depot for depot in depots if depot["balance"] > 0]
+
+    def settle_one_of_a_pair(i):  # A run that's partly made may have settled nobody.
+        sides = {"from_id": owing[i]["id"], "to_id": owed[i]["id"]}
+        pallets = min(-owing[i]["balance"], owed[i]["balance"])
+        call(token, f"{pool}/transfers", {**sides, "pallets": pallets, "exchanged_at": LONG_AGO})
+
+    at_once(settle_one_of_a_pair, 20)
     before = call(token, f"{pool}/parties")["items"]
     settled = [depot["id"] for depot in before if depot["balance"] == 0]
     unsettled = [depot for depot in before if depot["balance"] != 0]
-    assert settled and unsettled
+    assert len(settled) >= 20 and unsettled
 
     began = time.monotonic()
     at_once(lambda i: set_retired(token, pool, settled[i], True, copy=i), len(settled))
