@@ -1648,6 +1648,70 @@ test "a party that's retired or brought back several times at once raises the re
   })
 }
 
+// ## Tokens that are replaced during a write
+
+fn new_token(id: Int) -> TestClient {
+  with_token("account {id}", admin().post("/accounts/{id}/token", "").text_at("token"))
+}
+
+fn add_staff(name: Str) -> TestClient {
+  body = json.object().put("name", name).put("role", "staff").finish()
+  new_token(admin().post("/accounts", body).int_at("id"))
+}
+
+fn works(client: TestClient) -> Bool { client.get("/pools").status() == 200 }
+
+// The admin replaces the account's token while the body of its `write` is still arriving. Returns
+// the write's reply, and a client with the new token.
+fn replace_during(
+  id: Int,
+  old_one: TestClient,
+  write: fn(TestClient) -> Reply,
+) -> (Reply, TestClient) {
+  tasks.all(
+    () => write(old_one.with_slow_body(500ms)),
+    () => {
+      wait(100ms)
+      new_token(id)
+    },
+  )
+}
+
+test "a token that's replaced during its request gets no token, and adds no account" {
+  with_server(() => {
+    (ann, sam, _) = (add_manager("Ann"), add_staff("Sam"), add_staff("Tess"))
+    (path, body) = each(
+      ("/accounts/3/token", `{}`),
+      ("/accounts/2/token", `{}`),
+      ("/accounts", `{"name":"Mole","role":"staff"}`),
+    )
+
+    (reply, new_sam) = replace_during(3, sam, slow => slow.post(path, body))
+    expect reply.status() == 401 and reply.body == sam.get("/pools").body
+    expect works(new_sam) and works(ann) and admin().get("/accounts").int_at("items.size") == 4
+  })
+}
+
+// The depots Leeds (1), which holds 100, and York (2), and the carrier Dart (3).
+fn add_fresh_pool(manager: TestClient) -> TestPool {
+  pool = add_pool(manager)
+  _ = (pool.add_depot("Leeds", 100), pool.add_depot("York", 0), pool.add_carrier("Dart"))
+  pool
+}
+
+test "a transfer whose token is replaced during it isn't saved, and doesn't use up its key" {
+  with_server(() => {
+    var pool = add_fresh_pool(add_manager("Ann"))
+    (reply, new_ann) = replace_during(2, pool.manager, slow => {
+      TestPool { manager: slow, path: pool.path }.with_key("k").transfer(1, 3, 10)
+    })
+
+    pool.manager = new_ann
+    expect reply.status() == 401 and pool.transfers() == [] and pool.revision() == 3
+    expect pool.with_key("k").transfer(1, 3, 10).status() == 201 and pool.revision() == 4
+  })
+}
+
 // ## Generated histories
 
 // Parties 1 and 2 are depots, and 3 and 4 are carriers.
