@@ -51,7 +51,7 @@ import system
 import server/config
 import server/db { Db, Tx }
 import server/http
-import ./access { Role }
+import ./access { Bearer, Role }
 import ./accounts
 import ./database
 import ./ledger_store
@@ -73,7 +73,7 @@ claim never uses Db.write except [
   run_store.update,
 ]
 
-fn add_routes(edit router: http.Router<Text>) {
+fn add_routes(edit router: http.Router<Bearer>) {
   accounts.add_routes(edit router)
   pools.add_routes(edit router)
   parties.add_routes(edit router)

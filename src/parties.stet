@@ -8,13 +8,13 @@ import server/db { Tx }
 import server/http { Created, SignedIn }
 import server/row_ids { Id }
 import server/verbs { Verbs }
-import ./access { Parties }
+import ./access { Bearer, Parties }
 import ./ledger { Kind, Party, Stock }
 import ./ledger_store
 import ./names { Name }
 import ./pools
 
-pub fn add_routes(edit router: http.Router<Text>) {
+pub fn add_routes(edit router: http.Router<Bearer>) {
   router.change("POST /pools/:pool_id/parties", add_party)
   router.query("GET /pools/:pool_id/parties", list_parties)
   router.change("PUT /pools/:pool_id/parties/:id/stock", count_yard)
@@ -54,7 +54,7 @@ fn view(id: Int, party: Party) -> PartyView {
 data NewParty is Json { name: Name, kind: Kind, stock: Stock? = none }
 
 fn add_party(
-  manager: SignedIn<Text>,
+  manager: SignedIn<Bearer>,
   edit tx: Tx,
   pool_id: Int,
   new: NewParty,
@@ -75,7 +75,7 @@ fn add_party(
 data YardCount is Json { stock: Stock }
 
 fn count_yard(
-  manager: SignedIn<Text>,
+  manager: SignedIn<Bearer>,
   edit tx: Tx,
   pool_id: Int,
   id: Int,
@@ -91,7 +91,7 @@ fn count_yard(
 data Retirement is Json { retired: Bool }
 
 fn set_retired(
-  manager: SignedIn<Text>,
+  manager: SignedIn<Bearer>,
   edit tx: Tx,
   pool_id: Int,
   id: Int,
@@ -106,7 +106,12 @@ data PartyList is Json { items: List<PartyView> }
 data Listing is http.Query { all: Bool = false }
 
 // This has no pages, so that the balances are all from one moment and sum to zero.
-fn list_parties(manager: SignedIn<Text>, edit tx: Tx, pool_id: Int, listing: Listing) -> PartyList {
+fn list_parties(
+  manager: SignedIn<Bearer>,
+  edit tx: Tx,
+  pool_id: Int,
+  listing: Listing,
+) -> PartyList {
   _ = pools.find(edit tx, manager.owner(), pool_id)
   views = in_pool(edit tx, manager.owner(), pool_id).map(row => view(row.id, row.party))
   PartyList { items: views.filter(party => listing.all or not party.retired) }

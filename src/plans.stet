@@ -8,13 +8,13 @@ import server/db { Tx }
 import server/http { SignedIn }
 import server/sheets
 import server/verbs { Verbs }
-import ./access
+import ./access { Bearer }
 import ./parties
 import ./plan_view { Outcome, PlanView, Shortfall }
 import ./pools
 import ./run_store
 
-pub fn add_routes(edit router: http.Router<Text>) {
+pub fn add_routes(edit router: http.Router<Bearer>) {
   // The search for the fewest movements can take 200 ms, which is too near the usual limit.
   router.with(http.Options { cpu: 2s }, group => {
     group.query("GET /pools/:pool_id/plan", show_plan)
@@ -56,7 +56,7 @@ pub fn not_enough_stock(depots: [Shortfall]) -> http.Response {
 }
 
 // A `query` reads one snapshot, so the parties are those of the revision.
-fn show_plan(manager: SignedIn<Text>, edit tx: Tx, pool_id: Int) -> http.Response {
+fn show_plan(manager: SignedIn<Bearer>, edit tx: Tx, pool_id: Int) -> http.Response {
   current = current_plan(edit tx, manager.owner(), pool_id)
   match cached.get(edit tx, manager.owner(), current) {
     :ready(plan) => {
@@ -73,7 +73,7 @@ data Reviewed { revision: Int? = none }
 Reviewed is http.Query { null_is_none = false }
 
 fn download_plan(
-  manager: SignedIn<Text>,
+  manager: SignedIn<Bearer>,
   edit tx: Tx,
   pool_id: Int,
   reviewed: Reviewed,

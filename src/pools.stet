@@ -9,10 +9,10 @@ import server/owned
 import server/row
 import server/row_ids { Id }
 import server/verbs { Verbs }
-import ./access { Pools }
+import ./access { Bearer, Pools }
 import ./names { Name }
 
-pub fn add_routes(edit router: http.Router<Text>) {
+pub fn add_routes(edit router: http.Router<Bearer>) {
   router.change("POST /pools", add_pool)
   router.read("GET /pools", list_pools)
 }
@@ -33,7 +33,7 @@ pub fn check_reviewed(reviewed: Int?, revision: Int) {
 
 data NewPool is Json { name: Name }
 
-pub fn add_pool(manager: SignedIn<Text>, edit tx: Tx, new: NewPool) -> Created<PoolView> {
+pub fn add_pool(manager: SignedIn<Bearer>, edit tx: Tx, new: NewPool) -> Created<PoolView> {
   Created(
     row.required(
       tx.execute_one<PoolView>(
@@ -43,6 +43,6 @@ pub fn add_pool(manager: SignedIn<Text>, edit tx: Tx, new: NewPool) -> Created<P
   )
 }
 
-fn list_pools(manager: SignedIn<Text>, paging: owned.Wanted<100>) -> Page<PoolView> {
+fn list_pools(manager: SignedIn<Bearer>, paging: owned.Wanted<100>) -> Page<PoolView> {
   db.page<PoolView>(access.pools(manager.owner()), "id", paging.page())
 }

@@ -9,7 +9,7 @@ import server/http { Created, SignedIn }
 import server/owned
 import server/sheets
 import server/verbs { Verbs }
-import ./access
+import ./access { Bearer }
 import ./ledger_store
 import ./parties
 import ./plan_view
@@ -21,7 +21,7 @@ import ./run_store { RunKey }
 import ./transfers { TransferView }
 
 // A large run's JSON is more than `change` keeps for a repeat, so `change_then` keeps just its key.
-pub fn add_routes(edit router: http.Router<Text>) {
+pub fn add_routes(edit router: http.Router<Bearer>) {
   // Opening a run searches for the fewest movements, as a plan does.
   router.with(http.Options { cpu: 2s }, group => {
     group.change_then("POST /pools/:pool_id/runs", open_run, show_opened)
@@ -78,7 +78,7 @@ fn view(edit tx: Tx, manager: auth.Owner, key: RunKey) -> RunView {
 data NewRun is Json { revision: Int? = none }
 
 fn open_run(
-  manager: SignedIn<Text>,
+  manager: SignedIn<Bearer>,
   edit tx: Tx,
   pool_id: Int,
   new: NewRun,
@@ -88,7 +88,7 @@ fn open_run(
 }
 
 // This shows the run as it was opened, so that a repeat gets the first reply, as on other routes.
-fn show_opened(manager: SignedIn<Text>, edit tx: Tx, key: RunKey) -> Created<RunView>? {
+fn show_opened(manager: SignedIn<Bearer>, edit tx: Tx, key: RunKey) -> Created<RunView>? {
   var run = view(edit tx, manager.owner(), key)
   run.summary.value.status = :open
   run.movements = run.movements.map(movement => TrackedMovement { planned: movement.planned })
@@ -96,7 +96,7 @@ fn show_opened(manager: SignedIn<Text>, edit tx: Tx, key: RunKey) -> Created<Run
 }
 
 fn list_runs(
-  manager: SignedIn<Text>,
+  manager: SignedIn<Bearer>,
   edit tx: Tx,
   pool_id: Int,
   paging: owned.Wanted<100>,
@@ -109,13 +109,13 @@ fn list_runs(
   )
 }
 
-fn show_run(manager: SignedIn<Text>, edit tx: Tx, pool_id: Int, run_id: Int) -> RunView {
+fn show_run(manager: SignedIn<Bearer>, edit tx: Tx, pool_id: Int, run_id: Int) -> RunView {
   view(edit tx, manager.owner(), RunKey { pool_id, run_id })
 }
 
 // A `query` reads one snapshot, so the stocks have moved by just the confirmations that it sees.
 fn download_sheet(
-  manager: SignedIn<Text>,
+  manager: SignedIn<Bearer>,
   edit tx: Tx,
   pool_id: Int,
   run_id: Int,
@@ -131,7 +131,7 @@ fn download_sheet(
 }
 
 fn confirm_movement(
-  manager: SignedIn<Text>,
+  manager: SignedIn<Bearer>,
   edit tx: Tx,
   pool_id: Int,
   run_id: Int,
@@ -144,7 +144,7 @@ fn confirm_movement(
 }
 
 fn close_run(
-  manager: SignedIn<Text>,
+  manager: SignedIn<Bearer>,
   edit tx: Tx,
   pool_id: Int,
   run_id: Int,
@@ -157,6 +157,6 @@ fn close_run(
   http.Noted { note: (), reply: key }
 }
 
-fn show_closed(manager: SignedIn<Text>, edit tx: Tx, key: RunKey) -> RunView? {
+fn show_closed(manager: SignedIn<Bearer>, edit tx: Tx, key: RunKey) -> RunView? {
   view(edit tx, manager.owner(), key)
 }

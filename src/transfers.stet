@@ -5,12 +5,12 @@ import server/db { Page, Tx }
 import server/http { Created, SignedIn }
 import server/owned
 import server/verbs { Verbs }
-import ./access
+import ./access { Bearer }
 import ./ledger { NewTransfer, Transfer }
 import ./ledger_store
 import ./pools
 
-pub fn add_routes(edit router: http.Router<Text>) {
+pub fn add_routes(edit router: http.Router<Bearer>) {
   router.change("POST /pools/:pool_id/transfers", record_transfer)
   router.query("GET /pools/:pool_id/transfers", list_transfers)
 }
@@ -29,7 +29,7 @@ pub fn view(id: Int, transfer: Transfer) -> TransferView {
 }
 
 fn record_transfer(
-  manager: SignedIn<Text>,
+  manager: SignedIn<Bearer>,
   edit tx: Tx,
   pool_id: Int,
   new: NewTransfer,
@@ -39,7 +39,7 @@ fn record_transfer(
 }
 
 fn list_transfers(
-  manager: SignedIn<Text>,
+  manager: SignedIn<Bearer>,
   edit tx: Tx,
   pool_id: Int,
   paging: owned.Wanted<100>,
