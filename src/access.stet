@@ -1,10 +1,12 @@
 // Who is calling, and which rows they may reach. A statement takes each table from one of these
 // functions, and the library adds the owner's condition, so a handler can't forget it.
 
+import error
 import json { Json }
 import keys
 import sql { Row }
 import server/auth
+import server/db { Tx }
 import server/http { SignedIn, Staff }
 import server/row_ids { Id }
 import server/tables
@@ -41,6 +43,32 @@ pub fn sign_in(request: http.SignInRequest, admin_token: keys.Key) -> auth.SignI
     owner = Accounts.whole().find_by_token<TokenOwner>("token_hash", hash) else return :unknown
     :found(Bearer { account_id: owner.id, token_hash: hash }, Int(owner.role))
   }, Bearer.account)
+}
+
+// ## Callers that write
+//
+// `sign_in` runs when a request's headers arrive, and the token may be replaced after that. So a
+// write looks at it again in its own transaction, and keeps it from being replaced until that ends.
+
+// Fails with 401 if the token has been replaced. Otherwise it can't be until the transaction ends.
+//
+// An account's writes share its lock. That's an advisory one, since there a new write queues behind
+// a replacement that's waiting. A row's `for share` would let it go first.
+fn hold_token(edit tx: Tx, caller: SignedIn<Bearer>) {
+  Bearer { account_id, token_hash } = caller.id
+  locked = tx.one<Text>("""
+    select pg_advisory_xact_lock_shared(hashtextextended('token', {account_id}))
+    where current_setting('transaction_read_only') = 'off'
+    """)
+
+  // `change_then` admits its caller again, just to read the reply to a write that has been saved.
+  if locked is none { return }
+
+  // This is a statement of its own, so that it sees a replacement that the lock waited for.
+  is_current = tx.one<Bool>(
+    "select token_hash is not distinct from {token_hash} from {Accounts.readable(caller.owner())}"
+  )
+  if is_current != true { fail error.new(401, "sign in to do this") }
 }
 
 // ## Tables

@@ -73,6 +73,9 @@ claim never uses Db.write except [
   run_store.update,
 ]
 
+// Each write holds its caller's token, so that it can't be replaced before the write is saved.
+claim before Db.write inside db.change { access.hold_token returned _ }
+
 fn add_routes(edit router: http.Router<Bearer>) {
   accounts.add_routes(edit router)
   pools.add_routes(edit router)

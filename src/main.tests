@@ -1712,6 +1712,91 @@ test "a transfer whose token is replaced during it isn't saved, and doesn't use 
   })
 }
 
+// A request to each route that writes. Each would be saved, after `set_up_for_every_write`.
+const every_write: List<(Text, Text, Text)> = [
+  ("POST", "/accounts", `{"name":"Mole","role":"staff"}`),
+  ("POST", "/accounts/2/token", `{}`),
+  ("POST", "/pools", `{"name":"South"}`),
+  ("POST", "/pools/1/parties", `{"name":"Swift","kind":"carrier"}`),
+  ("PUT", "/pools/1/parties/1/stock", `{"stock":5}`),
+  ("PUT", "/pools/1/parties/2/retired", `{"retired":true}`),
+  ("POST", "/pools/1/transfers", `{"from_id":1,"to_id":3,"pallets":10}`),
+  ("POST", "/pools/2/runs", `{}`),
+  ("POST", "/pools/1/runs/1/movements/1/confirm", `{}`),
+  ("POST", "/pools/1/runs/1/close", `{}`),
+]
+
+// Returns Sam, who is staff and has account 3. Dart owes in both his pools, and the first has a
+// run.
+fn set_up_for_every_write() -> TestClient {
+  (_, sam) = (add_manager("Ann"), add_staff("Sam"))
+  (first, second) = (add_fresh_pool(sam), add_fresh_pool(sam))
+  _ = (first.transfer(1, 3, 20), second.transfer(4, 6, 20), first.open_run())
+  sam
+}
+
+// All that's saved, apart from Sam's own token.
+fn saved_rows() -> List<List<Text?>> {
+  test_db.rows("""
+    select account::text from account where id <> 3
+    union all select pool::text from pool
+    union all select party::text from party
+    union all select transfer::text from transfer
+    union all select run::text from run
+    union all select movement::text from movement
+    order by 1
+    """)
+}
+
+test "no kind of write is saved if its token is replaced before its body has arrived" {
+  with_server(() => {
+    var sam = set_up_for_every_write()
+    before = saved_rows()
+    for (method, path, body) in every_write {
+      (reply, new_sam) = replace_during(3, sam, slow => slow.call(method, path, body))
+      expect reply.status() == 401 and saved_rows() == before
+      sam = new_sam
+    }
+  })
+}
+
+test "any write that races its token's replacement is saved before that's answered, or gets 401" {
+  set_time_limit(5m)
+  with_server(() => {
+    sam = set_up_for_every_write()
+    (method, path, body) = every_write[each(0..every_write.size)]
+    before = saved_rows()
+    (reply, when_answered) = simulate(only: [], () => {
+      tasks.all(
+        () => sam.call(method, path, body),
+        () => {
+          _ = new_token(3)
+          saved_rows()
+        },
+      )
+    })
+
+    expect saved_rows() == when_answered
+    expect if when_answered == before { reply.status() == 401 } else { reply.status() is 200 | 201 }
+  })
+}
+
+test "of two staff who replace each other's tokens at once, just one does" {
+  set_time_limit(5m)
+  with_server(() => {
+    staff = [add_staff("Sam"), add_staff("Tess")]
+    replies = simulate(only: [], () => {
+      tasks.map_index(2, i => staff[i].with_slow_body(500ms).post("/accounts/{3 - i}/token", `{}`))
+    })
+
+    expect replies.map(reply => reply.status()).sorted() == [201, 401]
+    for i, reply in replies {
+      expect works(staff[i]) == (reply.status() == 201)
+      if reply.status() == 201 { expect works(with_token("loser", reply.text_at("token"))) }
+    }
+  })
+}
+
 // ## Generated histories
 
 // Parties 1 and 2 are depots, and 3 and 4 are carriers.
