@@ -17,7 +17,8 @@
 6. No other manager can see or change my pools.
 7. A depot's stock is its last count, moved by just the transfers dated at or after that count.
 8. A transfer is never listed before one that was saved earlier.
-9. A token that has been replaced no longer works.
+9. A token that has been replaced no longer works. Once its replacement has been answered, nothing is
+   saved or issued on the strength of it, however early the request began.
 10. A refused transfer changes no balance, stock or revision.
 11. Trucks sent by the CSV's ids make exactly the plan's movements, in its order.
 12. The list of accounts never shows a token, anything made from one, or anything of a manager's pools.
@@ -104,3 +105,6 @@
   account but the admin's.
 - Only staff can list the accounts. The list has the `id`, `name` and `role` of every one, the admin's
   too, in order of id. No account is demoted or removed, so access is ended by a new token.
+- A write that overlaps its token's replacement is saved before it, or gets 401 and saves nothing. The
+  replacement waits for the account's writes that are already being saved, and for no later ones. A
+  read that's under way may finish.

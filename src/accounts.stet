@@ -8,7 +8,7 @@ import server/http { Created, Staff }
 import server/owned
 import server/row
 import server/verbs { Verbs }
-import ./access { Bearer, Role }
+import ./access { Bearer, Role, StaffWriter, TokenIssuer }
 import ./names { Name }
 
 pub fn add_routes(edit router: http.Router<Bearer>) {
@@ -22,10 +22,10 @@ pub fn add_routes(edit router: http.Router<Bearer>) {
 data NewAccount is Json { name: Name, role: Role }
 data Added is Json, Row { id: Int }
 
-fn add_account(staff: Staff<Bearer>, edit tx: Tx, new: NewAccount) -> Created<Added> {
+fn add_account(caller: StaffWriter, edit tx: Tx, new: NewAccount) -> Created<Added> {
   Created(row.required(tx.execute_one<Added>("""
-    insert into {access.accounts_for_staff(staff)} (name, role) values ({new.name}, {new.role})
-    returning *
+    insert into {access.accounts_for_staff(caller.staff)} (name, role)
+    values ({new.name}, {new.role}) returning *
     """)))
 }
 
@@ -37,7 +37,8 @@ fn list_accounts(staff: Staff<Bearer>, paging: owned.Wanted<100>) -> Page<Accoun
 }
 
 // The account's last token stops working. `must_change` fails with 404 if no row matches.
-fn replace_token(staff: Staff<Bearer>, edit tx: Tx, id: Int) -> http.Response {
+fn replace_token(caller: TokenIssuer, edit tx: Tx) -> http.Response {
+  id = caller.target_id
   if id == access.admin_id {
     fail error.conflict(
       "to replace the admin's token, change ADMIN_TOKEN",
@@ -47,7 +48,7 @@ fn replace_token(staff: Staff<Bearer>, edit tx: Tx, id: Int) -> http.Response {
 
   token = auth.new_token()
   tx.must_change(
-    "update {access.accounts_for_staff(staff)} set token_hash = {token.hash} where id = {id}"
+    "update {access.accounts_for_staff(caller.staff)} set token_hash = {token.hash} where id = {id}"
   )
   http.json_with_token(201, "token", token)
 }

@@ -8,7 +8,7 @@ import server/db { Tx }
 import server/http { Created, SignedIn }
 import server/row_ids { Id }
 import server/verbs { Verbs }
-import ./access { Bearer, Parties }
+import ./access { Bearer, Parties, Writer }
 import ./ledger { Kind, Party, Stock }
 import ./ledger_store
 import ./names { Name }
@@ -53,12 +53,7 @@ fn view(id: Int, party: Party) -> PartyView {
 
 data NewParty is Json { name: Name, kind: Kind, stock: Stock? = none }
 
-fn add_party(
-  manager: SignedIn<Bearer>,
-  edit tx: Tx,
-  pool_id: Int,
-  new: NewParty,
-) -> Created<PartyView> {
+fn add_party(manager: Writer, edit tx: Tx, pool_id: Int, new: NewParty) -> Created<PartyView> {
   error.check(
     (new.kind == :depot) == (new.stock is not none),
     "a depot needs a stock, and a carrier has none",
@@ -74,13 +69,7 @@ fn add_party(
 
 data YardCount is Json { stock: Stock }
 
-fn count_yard(
-  manager: SignedIn<Bearer>,
-  edit tx: Tx,
-  pool_id: Int,
-  id: Int,
-  count: YardCount,
-) -> PartyView {
+fn count_yard(manager: Writer, edit tx: Tx, pool_id: Int, id: Int, count: YardCount) -> PartyView {
   saved = ledger_store.update(edit tx, manager.owner(), pool_id, stored => {
     stored.count_yard(id, count.stock)
   })
@@ -91,7 +80,7 @@ fn count_yard(
 data Retirement is Json { retired: Bool }
 
 fn set_retired(
-  manager: SignedIn<Bearer>,
+  manager: Writer,
   edit tx: Tx,
   pool_id: Int,
   id: Int,

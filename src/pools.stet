@@ -9,7 +9,7 @@ import server/owned
 import server/row
 import server/row_ids { Id }
 import server/verbs { Verbs }
-import ./access { Bearer, Pools }
+import ./access { Bearer, Pools, Writer }
 import ./names { Name }
 
 pub fn add_routes(edit router: http.Router<Bearer>) {
@@ -33,7 +33,7 @@ pub fn check_reviewed(reviewed: Int?, revision: Int) {
 
 data NewPool is Json { name: Name }
 
-pub fn add_pool(manager: SignedIn<Bearer>, edit tx: Tx, new: NewPool) -> Created<PoolView> {
+pub fn add_pool(manager: Writer, edit tx: Tx, new: NewPool) -> Created<PoolView> {
   Created(
     row.required(
       tx.execute_one<PoolView>(

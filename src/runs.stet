@@ -9,7 +9,7 @@ import server/http { Created, SignedIn }
 import server/owned
 import server/sheets
 import server/verbs { Verbs }
-import ./access { Bearer }
+import ./access { Bearer, Writer }
 import ./ledger_store
 import ./parties
 import ./plan_view
@@ -78,7 +78,7 @@ fn view(edit tx: Tx, manager: auth.Owner, key: RunKey) -> RunView {
 data NewRun is Json { revision: Int? = none }
 
 fn open_run(
-  manager: SignedIn<Bearer>,
+  manager: Writer,
   edit tx: Tx,
   pool_id: Int,
   new: NewRun,
@@ -88,7 +88,7 @@ fn open_run(
 }
 
 // This shows the run as it was opened, so that a repeat gets the first reply, as on other routes.
-fn show_opened(manager: SignedIn<Bearer>, edit tx: Tx, key: RunKey) -> Created<RunView>? {
+fn show_opened(manager: Writer, edit tx: Tx, key: RunKey) -> Created<RunView>? {
   var run = view(edit tx, manager.owner(), key)
   run.summary.value.status = :open
   run.movements = run.movements.map(movement => TrackedMovement { planned: movement.planned })
@@ -131,7 +131,7 @@ fn download_sheet(
 }
 
 fn confirm_movement(
-  manager: SignedIn<Bearer>,
+  manager: Writer,
   edit tx: Tx,
   pool_id: Int,
   run_id: Int,
@@ -144,7 +144,7 @@ fn confirm_movement(
 }
 
 fn close_run(
-  manager: SignedIn<Bearer>,
+  manager: Writer,
   edit tx: Tx,
   pool_id: Int,
   run_id: Int,
@@ -157,6 +157,6 @@ fn close_run(
   http.Noted { note: (), reply: key }
 }
 
-fn show_closed(manager: SignedIn<Bearer>, edit tx: Tx, key: RunKey) -> RunView? {
+fn show_closed(manager: Writer, edit tx: Tx, key: RunKey) -> RunView? {
   view(edit tx, manager.owner(), key)
 }

@@ -5,7 +5,7 @@ import server/db { Page, Tx }
 import server/http { Created, SignedIn }
 import server/owned
 import server/verbs { Verbs }
-import ./access { Bearer }
+import ./access { Bearer, Writer }
 import ./ledger { NewTransfer, Transfer }
 import ./ledger_store
 import ./pools
@@ -29,7 +29,7 @@ pub fn view(id: Int, transfer: Transfer) -> TransferView {
 }
 
 fn record_transfer(
-  manager: SignedIn<Bearer>,
+  manager: Writer,
   edit tx: Tx,
   pool_id: Int,
   new: NewTransfer,
