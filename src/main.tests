@@ -1797,6 +1797,37 @@ test "of two staff who replace each other's tokens at once, just one does" {
   })
 }
 
+// ## Queries on writes
+
+test "a run isn't opened, nor a movement confirmed, by a request that would be partly ignored" {
+  with_server(() => {
+    pool = add_fresh_pool(add_manager("Ann"))
+    for pallets in [10, 60] { _ = pool.transfer(1, 3, pallets) }
+    for revision in [4, 5] {
+      reply = pool.post("runs?revision={revision}", `{}`)
+      expect reply.status() == 400 and reply.text_at("code") == "unexpected_query"
+    }
+
+    expect pool.post("runs", `{"revision":null}`).status() == 400
+    expect refusal_of(pool.post("runs", `{"revision":4}`)) == "409 stale_plan"
+    expect pool.get("runs").body == `{"items":[]}`
+
+    run = pool.open_run(`{"revision":5}`)
+    expect run.trips() == ["Dart>Leeds 70"]
+    replies = [
+      pool.post("runs/1/movements/1/confirm?pallets=1", `{}`),
+      pool.post(
+        "transfers?exchanged_at=2026-12-01T09:00:00Z",
+        `{"from_id":1,"to_id":3,"pallets":1}`,
+      ),
+      pool.manager.put("/pools/1/parties/1/stock?x", `{"stock":5}`),
+    ]
+
+    expect replies.all(reply => refusal_of(reply) == "400 unexpected_query")
+    expect pool.run(run.id) == run and pool.stock(0) == 30 and pool.revision() == 5
+  })
+}
+
 // ## Generated histories
 
 // Parties 1 and 2 are depots, and 3 and 4 are carriers.
