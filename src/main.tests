@@ -1828,6 +1828,46 @@ test "a run isn't opened, nor a movement confirmed, by a request that would be p
   })
 }
 
+test "every write refuses any query and saves nothing, but takes a bare question mark" {
+  with_server(() => {
+    sam = set_up_for_every_write()
+    (method, path, body) = every_write[each(0..every_write.size)]
+    before = saved_rows()
+    keyed = sam.with_header("idempotency-key", "k")
+    for query in ["x", "revision=4", "limit=", "=", "&", "?", "%20", "%zz", "a=1&a=2"] {
+      reply = keyed.call(method, "{path}?{query}", body)
+      expect reply.status() == 400 and reply.text_at("code") == "unexpected_query"
+      expect saved_rows() == before
+    }
+
+    expect keyed.call(method, "{path}?", body).status() is 200 | 201
+    expect refusal_of(keyed.call(method, "{path}?x", body)) == "400 unexpected_query"
+  })
+}
+
+test "a run is opened unchecked only if its revision is left out" {
+  with_server(() => {
+    pool = add_short_pool(add_manager("Ann"))
+    for revision in ["null", `""`, `"7"`, "false", "[]", `{}`, "7.5"] {
+      expect pool.post("runs", "\{\"revision\":{revision}}").status() == 400
+    }
+
+    expect pool.open_run(`{}`).id == 1
+  })
+}
+
+test "a query doesn't hide who may call a write, or whether there is one, and a read ignores it" {
+  with_server(() => {
+    ann = add_manager("Ann")
+    expect anonymous().post("/pools?x", `{"name":"North"}`).status() == 401
+    expect ann.post("/accounts/2/token?x", `{}`).status() == 403
+    expect ann.post("/nothing?x", `{}`).status() == 404
+      and ann.put("/pools?x", `{}`).status() == 405
+    expect refusal_of(ann.post("/pools/9/runs?x", "not JSON")) == "400 unexpected_query"
+    expect ann.get("/pools?x").body == `{"items":[]}`
+  })
+}
+
 // ## Generated histories
 
 // Parties 1 and 2 are depots, and 3 and 4 are carriers.
