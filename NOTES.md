@@ -68,6 +68,7 @@
 - In a run, each party that owes hands over all of it, but a depot no more than its stock. Those who
   are owed share that in proportion, rounded down. Leftover pallets go one each to the largest
   fractions, with ties to the lowest id. The movements are those of a plan for these amounts.
+- A run is opened unchecked only if its `revision` is left out. A null one gets 400.
 - Opening a run is refused with `stale_plan`, `run_open` or `nothing_to_move`, in that order.
 - A run's `opened_at` is never before the last change to its pool that it includes.
 - What's recorded while a run is open goes into the next plan or run. Only a run's sheet looks at the
@@ -108,3 +109,5 @@
 - A write that overlaps its token's replacement is saved before it, or gets 401 and saves nothing. The
   replacement waits for the account's writes that are already being saved, and for no later ones. A
   read that's under way may finish.
+- A write with anything after its `?` gets 400 `unexpected_query`, and saves nothing. That comes after
+  the 404 or 405 for a route that doesn't exist and the 401 or 403 for its caller, and before the rest.

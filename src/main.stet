@@ -41,12 +41,14 @@
 //   store one for the admin, whose token is a setting.
 // - A write is saved after its token's replacement was answered. The claim below says that each
 //   calls `access.hold_token`, which checks the token under a lock that a replacement waits for.
+// - A write is saved though its query was ignored. `WritesTakeNoQuery` refuses it, on any route.
 // - The list of accounts shows a token or a pool. It reads one table, into an `AccountView`, which
 //   has only an id, a name and a role.
 // - A manager sees or changes another's pool. A statement can only name a table through
 //   access.stet, which limits it to one manager's rows.
 
 import cores
+import error
 import keys
 import settings
 import system
@@ -88,6 +90,29 @@ fn add_routes(edit router: http.Router<Bearer>) {
   router.health("/healthz", () => true)
 }
 
+// The usual order of refusals, with one more. The library would ignore a write's query, and so save
+// something other than what its caller meant.
+data WritesTakeNoQuery {}
+
+WritesTakeNoQuery is http.Order<Bearer> {
+  fn answer(
+    self,
+    edit arrived: http.Arrived<Bearer>,
+    steps: http.OrderSteps<Bearer>,
+  ) -> http.Response {
+    arrived.require_path()
+    route = arrived.require_route()
+    if route.writes
+        and arrived.request().target().cut('?').1 is some(query)
+        and not query.is_empty() {
+      arrived.require_caller()
+      fail error.bad_request("a write takes no query, only a body", code: "unexpected_query")
+    }
+
+    arrived.run(steps, route)
+  }
+}
+
 // HOSTS lists the names that the server answers to, and DATABASE_URL names the database.
 fn main() {
   system.private_file_modes()  // so that this machine's other users can't read what it saves
@@ -120,6 +145,7 @@ fn main() {
         request => access.sign_in(request, admin_token),
         http.json_errors,
         add_routes,
+        order: WritesTakeNoQuery {},
       )
     }
   })

@@ -75,7 +75,8 @@ fn view(edit tx: Tx, manager: auth.Owner, key: RunKey) -> RunView {
 }
 
 // The revision that the manager reviewed, if the run should only be opened on that.
-data NewRun is Json { revision: Int? = none }
+data NewRun { revision: Int? = none }
+NewRun is Json { null_is_none = false }
 
 fn open_run(
   manager: Writer,
