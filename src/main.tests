@@ -1268,6 +1268,22 @@ test "a plan names its pool's run just while that's open, even if the plan is ca
   })
 }
 
+test "a truck that's on a run's sheet isn't on the plan's CSV too" {
+  with_server(() => {
+    pool = add_fresh_pool(add_manager("Ann"))
+    for pallets in [10, 60] { _ = pool.transfer(1, 3, pallets) }
+    run = pool.open_run()
+    for query in ["", "?revision=5"] {
+      reply = pool.get("plan.csv{query}")
+      expect reply.status() == 409 and reply.text_at("code") == "run_open"
+    }
+
+    expect refusal_of(pool.get("plan.csv?revision=4")) == "409 stale_plan"
+    expect pool.movements() == ["Dart>Leeds 70"] and pool.get("plan").int_at("open_run") == run.id
+    expect csv.rows(pool.sheet(run.id).body, ',')[1..] == [["1", "Dart", "Leeds", "70", "3", "1"]]
+  })
+}
+
 test "a short pool is settled over three month-end runs" {
   with_server(() => {
     pool = add_short_pool(add_manager("Ann"))
