@@ -819,7 +819,7 @@ fn TestPool.ledger(self) -> (Int, List<ListedParty>, List<ListedTransfer>) {
 // A refusal's status and code, as in "409 run_open".
 fn refusal_of(reply: Reply) -> Text { "{reply.status()} {reply.text_at("code")}" }
 
-data ListedMovement {
+data ListedMovement is Json {
   step: Int,
   from_id: Int,
   from: Text,
@@ -1974,27 +1974,37 @@ fn id_named(cell: Str) -> Int {
   1 + (model_names.find(csv.unescape_formula(cell)) else panic("no party has that name"))
 }
 
-// Sends the trucks by the CSV's names, and expects its ids and the JSON to say the same.
-fn expect_plan_to_settle(pool: TestPool, diary: Diary) {
+// Sends the trucks by the plan's JSON, and expects the CSV's names and ids to say the same. While a
+// run is open, the CSV has to be refused instead.
+fn expect_plan_to_settle(pool: TestPool, diary: Diary, has_open_run: Bool = false) {
   (plan, sheet) = (pool.get("plan"), pool.get("plan.csv"))
+  if has_open_run {
+    expect sheet.status() == 409 and sheet.text_at("code") == "run_open"
+  }
+
   short = [1, 2].filter(id => (diary.stock(id) else 0) < diary.received(id))
   if not short.is_empty() {
-    expect plan.status() == 409 and sheet.status() == 409 and sheet.body == plan.body
+    expect plan.status() == 409 and sheet.status() == 409
+    expect has_open_run or sheet.body == plan.body
     expect List.filled_by(plan.int_at("depots.size"), i => plan.int_at("depots.{i}.id")) == short
     return
   }
 
-  var after = copy diary
-  rows = csv.rows(sheet.body, ',')[1..]
-  expect plan.int_at("movements.size") == rows.size
-  for i, row in rows {
-    (from_id, to_id) = (id_named(row[1]), id_named(row[2]))
-    pallets = row[3].to_int() else panic("pallets are a number")
-    expect not diary.retired.has(from_id) and not diary.retired.has(to_id)
-    expect row[0] == "{i + 1}" and row[4..] == ["{from_id}", "{to_id}"]
-    expect ["step", "from_id", "to_id", "pallets"].map(key => plan.int_at("movements.{i}.{key}"))
-      == [i + 1, from_id, to_id, pallets]
+  movements = json.decode<List<ListedMovement>>(plan.json_at("movements"))
+  if not has_open_run {
+    rows = csv.rows(sheet.body, ',')[1..]
+    expect rows.size == movements.size
+    for i, row in rows {
+      ListedMovement { step, from_id, to_id, pallets, .. } = movements[i]
+      expect id_named(row[1]) == from_id and id_named(row[2]) == to_id
+      expect row[0] == "{step}" and row[3..] == ["{pallets}", "{from_id}", "{to_id}"]
+    }
+  }
 
+  var after = copy diary
+  for i, movement in movements {
+    ListedMovement { step, from_id, to_id, pallets, .. } = movement
+    expect step == i + 1 and not diary.retired.has(from_id) and not diary.retired.has(to_id)
     after.transfers.push(ListedTransfer { from_id, to_id, pallets, exchanged_at: Clock.now() })
     expect (after.stock(from_id) else 0) >= 0
   }
@@ -2201,7 +2211,11 @@ test "runs agree with the diary, whatever is recorded while they're open" (
       expect pool.transfers().size == diary.transfers.size
       expect runs.map(run => pool.run(run.id)) == runs
       expect_sheet_to_be_safe(pool, diary, runs[runs.size - 1])
-      expect_plan_to_settle(pool, diary)
+      expect_plan_to_settle(pool, diary, runs.any(run => run.status == "open"))
+
+      // A dispatcher is never offered two files at once.
+      files = runs.map(run => pool.sheet(run.id)) + [pool.get("plan.csv")]
+      expect files.count(file => file.status() == 200) <= 1
     }
   })
 }
