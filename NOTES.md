@@ -32,6 +32,7 @@
 18. Retiring a party or bringing it back changes no balance, stock, transfer or run.
 19. No transfer or yard count is recorded for a party while it's retired, even with simultaneous requests.
 20. A retired party's balance is zero, so no plan or newly opened run names it.
+21. A pool never offers the plan's CSV and a run's sheet at the same time.
 
 ## Other rules
 - A depot's stock comes from a manager's count of its yard. A late transfer that took place before
@@ -58,6 +59,7 @@
 - If a depot owes more than it holds, no plan can keep the rules. The plan is refused, and the reply
   names each depot that is short.
 - Only a plan that's sent with 200 has `open_run`. Its 409 doesn't.
+- The plan's CSV is refused with `stale_plan`, `run_open` or `not_enough_stock`, in that order.
 - The plan of a settled pool is empty.
 - A plan needn't be the very shortest. The fewest movements are found exactly for small pools, and
   by a limited search for large ones, which can miss them, as with 344 where 300 would do.

@@ -25,6 +25,8 @@
 //   claims that it doesn't, from the stocks of the same snapshot.
 // - A pool has two open runs. `run_store.open` looks under the pool's lock, and an index refuses
 //   it.
+// - One truck is on a run's sheet and the plan's CSV. `plans.download_plan` refuses while a run is
+//   open, and `runs.download_sheet` once it's closed.
 // - A run's movement changes, or is recorded twice. `Run.revise` claims that it's only ever given a
 //   transfer's id, and just once, and the database checks that too.
 // - A movement is confirmed but not recorded, or the reverse. `run_store.confirm` does both in one

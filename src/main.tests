@@ -1260,10 +1260,10 @@ test "a plan names its pool's run just while that's open, even if the plan is ca
     for _ in 0..2 {
       run_id = pool.open_run().id
       expect pool.get("plan").body == "{plan.trim_suffix("}")},\"open_run\":{run_id}}"
-      expect pool.get("plan.csv?revision=9").body == sheet
+      expect refusal_of(pool.get("plan.csv?revision=9")) == "409 run_open"
 
       _ = pool.close(run_id)
-      expect pool.get("plan").body == plan
+      expect pool.get("plan").body == plan and pool.get("plan.csv?revision=9").body == sheet
     }
   })
 }

@@ -80,6 +80,9 @@ fn download_plan(
 ) -> http.Response {
   current = current_plan(edit tx, manager.owner(), pool_id)
   pools.check_reviewed(reviewed.revision, current.revision)
+
+  // An open run's sheet would list the same trucks.
+  run_store.check_none_open(edit tx, manager.owner(), pool_id)
   match cached.get(edit tx, manager.owner(), current) {
     :ready(plan) => sheets.download(
       "pool-{pool_id}-plan-{plan.revision}.csv",

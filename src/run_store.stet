@@ -20,6 +20,12 @@ pub fn open_run_id(edit tx: Tx, manager: auth.Owner, pool_id: Int) -> Int? {
   tx.one<Int>("select id from {access.runs(manager)} where pool_id = {pool_id} and status = 'open'")
 }
 
+pub fn check_none_open(edit tx: Tx, manager: auth.Owner, pool_id: Int) {
+  if open_run_id(edit tx, manager, pool_id) is not none {
+    fail error.conflict("the pool already has an open run", code: "run_open")
+  }
+}
+
 data NewMovement is Row {
   pool_id: Int,
   run_id: Int,
@@ -40,9 +46,7 @@ pub fn open(edit tx: Tx, manager: auth.Owner, pool_id: Int, reviewed: Int?) -> I
   ledger_store.lock(edit tx, manager, pool_id)
   pool = error.found(tx.one<Pool>("select * from {access.pools(manager)} where id = {pool_id}"))
   pools.check_reviewed(reviewed, pool.revision)
-  if open_run_id(edit tx, manager, pool_id) is not none {
-    fail error.conflict("the pool already has an open run", code: "run_open")
-  }
+  check_none_open(edit tx, manager, pool_id)
 
   opening = run_plan.opening(parties.in_pool(edit tx, manager, pool_id), pool.revision)
   if opening.movements.is_empty() {

@@ -117,11 +117,13 @@ def settle(token, amounts):
 
 
 def open_the_plan(token, pool, plan):
+    plan_csv = call(token, f"{pool}/plan.csv")
     run = call(token, f"{pool}/runs", {"revision": plan["revision"]})
     path = f"{pool}/runs/{run['id']}"
     assert run["movements"] == plan["movements"] and run["carried"] == []
     assert call(token, f"{pool}/plan", copy=1) == {**plan, "open_run": run["id"]}
-    assert call(token, f"{path}/sheet.csv") == call(token, f"{pool}/plan.csv")
+    assert call(token, f"{path}/sheet.csv") == plan_csv
+    assert call(token, f"{pool}/plan.csv", copy=1, status=409)["code"] == "run_open"
     assert call(token, f"{path}/close", {}, status=200) == {**run, "status": "closed"}
 
 
