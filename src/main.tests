@@ -1591,6 +1591,28 @@ test "a retired party stays in the past, out of plans and new runs, and comes ba
   })
 }
 
+test "a party can't be retired while an open run has a truck for it" {
+  with_server(() => {
+    pool = add_fresh_pool(add_manager("Ann"))
+    for pallets in [10, 60] { _ = pool.transfer(1, 3, pallets) }
+    run = pool.open_run()
+    expect refusal_of(pool.set_retired(3, true)) == "409 not_settled"
+
+    expect pool.transfer(3, 1, 70).status() == 201 and pool.revision() == 6
+    before = pool.ledger()
+    for id in [3, 1] {
+      reply = pool.set_retired(id, true)
+      expect reply.status() == 409 and reply.text_at("code") == "in_open_run"
+      expect pool.set_retired(id, false).status() == 200 and pool.ledger() == before
+    }
+
+    expect pool.set_retired(2, true).status() == 200 and pool.revision() == 7
+    _ = pool.close(run.id)
+    expect pool.get("plan.csv").body == "\u{feff}step,from,to,pallets,from_id,to_id\r\n"
+    expect pool.set_retired(3, true).status() == 200 and pool.revision() == 8
+  })
+}
+
 test "an open run keeps a retired party's movement, which is confirmed once it's brought back" {
   with_server(() => {
     pool = add_pool_with_dart(add_manager("Ann"))
