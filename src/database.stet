@@ -166,5 +166,17 @@ pub Migrations is db.Schema {
           add check (not retired or balance = 0)
         """,
     ),
+    db_rules.on_update(
+      "party_in_open_run_is_not_retired",
+      "party",
+      """
+        old.retired or not new.retired or not exists (
+          select from run join movement on movement.manager_id = run.manager_id
+            and movement.pool_id = run.pool_id and movement.run_id = run.id
+          where run.manager_id = new.manager_id and run.pool_id = new.pool_id
+            and run.status = 'open' and movement.transfer_id is null
+            and new.id in (movement.from_id, movement.to_id))
+        """,
+    ),
   ]
 }

@@ -1472,6 +1472,20 @@ test "the database refuses to retire a party that isn't settled" {
   })
 }
 
+test "the database refuses to retire a party that an open run has a truck for" {
+  with_unaudited_server(() => {
+    pool = add_pool_with_dart(add_manager("Ann"))
+    _ = (pool.open_run(), pool.transfer(3, 1, 15))
+    behind_its_back("update party set retired = true where id = 4")
+    for id in [1, 3] {
+      expect behind_its_back("update party set retired = true where id = {id}") fails error.Error {
+        status: 500,
+        ..,
+      }
+    }
+  })
+}
+
 test "only a pool's manager retires its parties, and only by a true or a false" {
   with_server(() => {
     pool = add_pool_with_dart(add_manager("Ann"))
@@ -1668,6 +1682,30 @@ test "of a retirement and a transfer that race just one is saved, and a count on
     }
 
     expect pool.revision() == 2 + replies.count(reply => reply.status() < 300)
+  })
+}
+
+test "when a run is opened as a party is settled and retired, it has no truck for a retired party" {
+  set_time_limit(5m)
+  with_server(() => {
+    pool = add_fresh_pool(add_manager("Ann"))
+    _ = pool.transfer(1, 3, 20)
+    (opening, transfer, retirement) = simulate(only: [], () => {
+      tasks.all(
+        () => pool.post("runs", `{}`),
+        () => pool.transfer(3, 1, 20),
+        () => pool.set_retired(3, true),
+      )
+    })
+
+    expect transfer.status() == 201
+    expect pool.parties()[2].retired == (retirement.status() == 200)
+    if opening.status() == 201 {
+      expect refusal_of(retirement) is "409 not_settled" | "409 in_open_run"
+    } else {
+      expect refusal_of(opening) == "409 nothing_to_move"
+      expect retirement.status() == 200 or refusal_of(retirement) == "409 not_settled"
+    }
   })
 }
 
@@ -1976,11 +2014,16 @@ fn Diary.count(edit self, pool: TestPool, depot_id: Int, stock: Int) {
 }
 
 // The same for retiring a party or bringing it back.
-fn Diary.set_retired(edit self, pool: TestPool, id: Int, retired: Bool) {
+fn Diary.set_retired(edit self, pool: TestPool, id: Int, retired: Bool, runs: [ListedRun] = []) {
+  trucks = runs
+    .filter(run => run.status == "open")
+    .flat_map(run => run.movements.filter(it => it.transfer_id is none))
   (revision, was_retired) = (pool.revision(), @retired.has(id))
   reply = pool.set_retired(id, retired)
   if retired and @received(id) != 0 {
     expect refusal_of(reply) == "409 not_settled"
+  } else if retired and trucks.any(truck => truck.from_id == id or truck.to_id == id) {
+    expect refusal_of(reply) == "409 in_open_run"
   } else {
     expect reply.status() == 200
     if retired { @retired.add(id) } else { @retired.retain(other => other != id) }
@@ -2090,7 +2133,18 @@ type RunAction =
   | deliver(step: DepotId, pallets: FewPallets)
   | close
   | set_retired(id: PartyId, retired: Bool)
+  | settle_and_retire(id: PartyId)
   | restart
+
+// Passes a party's balance to another, by a late transfer that moves no stock.
+fn Diary.settle(edit self, pool: TestPool, id: Int) {
+  (owes, other) = (@received(id), 1 + id % 4)
+  if owes == 0 { return }
+
+  (from_id, to_id) = if owes > 0 { (id, other) } else { (other, id) }
+  exchanged_at = time.parse(last_month) else panic("it's a valid time")
+  @report(pool, ListedTransfer { from_id, to_id, pallets: owes.abs(), exchanged_at }, last_month)
+}
 
 // What a party would hand over in a run that was opened now.
 fn Diary.due(self, id: Int) -> Int {
@@ -2151,8 +2205,6 @@ fn Diary.confirm(edit self, pool: TestPool, edit run: ListedRun, step: Int, shor
     expect refusal_of(reply) == "409 run_closed"
   } else if pallets > planned {
     expect refusal_of(reply) == "409 more_than_planned"
-  } else if @retired.has(from_id) or @retired.has(to_id) {
-    expect refusal_of(reply) == "409 party_retired"
   } else if @stock(from_id) is some(stock) and stock < pallets {
     expect refusal_of(reply) == "409 not_enough_stock"
   } else {
@@ -2167,6 +2219,9 @@ fn Diary.confirm(edit self, pool: TestPool, edit run: ListedRun, step: Int, shor
 fn expect_sheet_to_be_safe(pool: TestPool, diary: Diary, run: ListedRun) {
   sheet = pool.sheet(run.id)
   left = run.movements.filter(movement => movement.transfer_id is none)
+  expect run.status == "closed"
+    or not left.any(it => diary.retired.has(it.from_id) or diary.retired.has(it.to_id))
+
   short =
     [1, 2].map(id => (id, taken_from(left, id) - (diary.stock(id) else 0))).filter(it => it.1 > 0)
   if run.status == "closed" {
@@ -2214,7 +2269,11 @@ test "runs agree with the diary, whatever is recorded while they're open" (
           none,
         )
         :count(depot_id, stock) => diary.count(pool, depot_id, stock)
-        :set_retired(id, retired) => diary.set_retired(pool, id, retired)
+        :set_retired(id, retired) => diary.set_retired(pool, id, retired, runs)
+        :settle_and_retire(id) => {
+          diary.settle(pool, id)
+          diary.set_retired(pool, id, true, runs)
+        }
         :open => diary.open_run(pool, edit runs)
         :confirm(step) => diary.confirm(pool, edit runs[latest], step, none)
         :deliver(step, pallets) => diary.confirm(pool, edit runs[latest], step, pallets)
