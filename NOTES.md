@@ -1,12 +1,8 @@
 # Notes
 
 ## Open questions
-1. What should become of a party that leaves while it owes or is owed pallets? The ticket would retire
-   it, keep its balance and leave it out of every plan, but then no plan could settle everyone (rule 1).
-   So for now retiring it gets 409 `not_settled`, until transfers have brought its balance to zero.
-2. Should an open run stop one of its parties from being retired? Other transfers can settle a party
-   before its movement is confirmed. For now it can be retired then, since the ticket has no such
-   refusal. The run and its sheet still list that movement, but confirming it gets `party_retired`.
+1. Should a null `pallets` or `exchanged_at` get 400, as a null `revision` does? For now it's read as
+   left out, so confirming with `{"pallets": null}` records the whole movement.
 
 ## Rules that must always hold
 1. Once the trucks have made a plan's movements, nobody owes or is owed a pallet.
@@ -33,6 +29,8 @@
 19. No transfer or yard count is recorded for a party while it's retired, even with simultaneous requests.
 20. A retired party's balance is zero, so no plan or newly opened run names it.
 21. A pool never offers the plan's CSV and a run's sheet at the same time.
+22. No party is retired while an open run has an unconfirmed movement for it, even with simultaneous
+    requests, unless an earlier build retired it.
 
 ## Other rules
 - A depot's stock comes from a manager's count of its yard. A late transfer that took place before
@@ -97,6 +95,8 @@
   number of spaces around its words, or in invisible characters.
 - Retiring a party or bringing it back raises the revision by one. Asking for the state that it already
   has changes nothing. A depot can be retired with pallets on its yard, and keeps that stock and count.
+- Retiring a party is refused with `not_settled` or `in_open_run`, in that order. A confirmed movement
+  or a closed run doesn't stop it.
 - `party_retired` comes before a transfer's or a count's other 409s, and after their other refusals.
   So counting a retired carrier gets it, and a transfer between a retired party and an outsider gets 422.
 - A retired party's name stays taken, and it counts toward the 1,000 parties.

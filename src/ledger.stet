@@ -174,11 +174,13 @@ pub fn Ledger.count_yard(edit self, depot_id: Int, stock: Stock) {
   depot.counted_at = @pool.changed_at
 }
 
-// Retires a party, or brings it back.
-pub fn Ledger.set_retired(edit self, party_id: Int, retired: Bool) {
+// Retires a party, or brings it back. It's `in_open_run` if it gives or takes in an unconfirmed
+// movement of one.
+pub fn Ledger.set_retired(edit self, party_id: Int, retired: Bool, in_open_run: Bool) {
   claim every id: Int { id == party_id or @parties.get(id) == (old @parties).get(id) }
   claim succeeds
-    == ((old @parties).get(party_id) is some(party) and (not retired or party.balance == 0))
+    == ((old @parties).get(party_id) is some(party)
+      and (not retired or (party.balance == 0 and not in_open_run)))
   claim if succeeds {
     (old @parties).get(party_id) is some(before)
       and @parties.get(party_id) == Party { ..before, retired }
@@ -187,6 +189,10 @@ pub fn Ledger.set_retired(edit self, party_id: Int, retired: Bool) {
   edit party = @parties.get(party_id) else fail error.not_found()
   if retired and party.balance != 0 {
     fail error.conflict("the party still owes or is owed pallets", code: "not_settled")
+  }
+
+  if retired and in_open_run {
+    fail error.conflict("an open run still has a movement for the party", code: "in_open_run")
   }
 
   party.retired = retired

@@ -69,11 +69,20 @@ pub fn update(
 }
 
 // Asking for the state that a party already has isn't a change, so it leaves the revision alone.
-fn amend_retired(edit stored: Ledger, clock: Moment, party_id: Int, retired: Bool) {
+fn amend_retired(
+  edit stored: Ledger,
+  clock: Moment,
+  party_id: Int,
+  retired: Bool,
+  in_open_run: Bool,
+) {
   spec is_repeat = (old stored).parties.get(party_id)?.retired == retired
   claim if is_repeat { succeeds and identical(stored, old stored) }
   claim if succeeds and not is_repeat { stored.pool.revision == old stored.pool.revision + 1 }
   claim if succeeds { stored.parties.get(party_id)?.retired == retired }
+
+  // An open run's truck is never left with a party that's newly retired.
+  claim if succeeds and in_open_run and stored.parties.get(party_id)?.retired == true { is_repeat }
 
   // No balance, stock or count changes.
   claim every id: Int {
@@ -86,7 +95,7 @@ fn amend_retired(edit stored: Ledger, clock: Moment, party_id: Int, retired: Boo
   }
 
   if stored.parties.get(party_id)?.retired == retired { return }
-  amend(edit stored, clock, revised => revised.set_retired(party_id, retired))
+  amend(edit stored, clock, revised => revised.set_retired(party_id, retired, in_open_run))
 }
 
 // Returns the party as it's now stored. Fails with 404 unless it's in that pool of the manager's.
@@ -98,6 +107,10 @@ pub fn set_retired(
   retired: Bool,
 ) -> Party {
   clock = read_clock(edit tx)
+
+  // The lock comes first, so that no run is opened after this has looked.
+  lock(edit tx, manager, pool_id)
+  in_open_run = is_in_open_run(edit tx, manager, pool_id, id)
   key = ledger_key(manager, pool_id)
   (_, saved) = db_group.update(
     edit tx,
@@ -105,10 +118,22 @@ pub fn set_retired(
     Ledger {},
     ledger_tables,
     Ledger.sums_to_zero,
-    stored => amend_retired(edit stored, clock, id, retired),
+    stored => amend_retired(edit stored, clock, id, retired, in_open_run),
   )
 
   saved.parties[id]
+}
+
+fn is_in_open_run(edit tx: Tx, manager: auth.Owner, pool_id: Int, party_id: Int) -> Bool {
+  tx.one<Int>("""
+    select m.step
+    from {access.runs(manager)} r
+    join {access.movements(manager)} m on m.pool_id = r.pool_id and m.run_id = r.id
+    where r.pool_id = {pool_id} and r.status = 'open'
+      and m.transfer_id is null and {party_id} in (m.from_id, m.to_id)
+    limit 1
+    """)
+    is not none
 }
 
 // A pool's transfers pile up, so a change loads only the new one, under the pool's lock.

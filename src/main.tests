@@ -1627,34 +1627,81 @@ test "a party can't be retired while an open run has a truck for it" {
   })
 }
 
-test "an open run keeps a retired party's movement, which is confirmed once it's brought back" {
+test "a confirmed movement doesn't stop a retirement, but the party's other movement does" {
   with_server(() => {
-    pool = add_pool_with_dart(add_manager("Ann"))
+    pool = add_fresh_pool(add_manager("Ann"))
+    swift = pool.add_carrier("Swift")
+    _ = (pool.transfer(1, 3, 20), pool.transfer(1, swift, 5))
     run = pool.open_run()
-    sheet = pool.sheet(run.id).body
-    _ = pool.transfer(3, 1, 15)
-    id = each(1, 3)
-    expect pool.set_retired(id, true).status() == 200
+    expect run.trips() == ["Dart>Leeds 20", "Swift>Leeds 5"]
 
+    _ = (pool.confirm(run.id, 1), pool.transfer(swift, 1, 5))
+    expect pool.set_retired(3, true).status() == 200
+    for id in [1, swift] {
+      expect refusal_of(pool.set_retired(id, true)) == "409 in_open_run"
+    }
+
+    expect add_pool(pool.manager, "South").set_retired(swift, true).status() == 404
+  })
+}
+
+// An earlier build let parties be retired from an open run. Here Dart (4) was, and the run's one
+// movement is 20 pallets from it to Leeds (5). Some of the names are ones that it let through too.
+fn with_pool_retired_from_its_run(scene: fn(TestPool)) {
+  inserts: List<Sql> = [
+    "insert into pool (manager_id, name, revision) values (1, chr(10240), 8)",
+    """
+      insert into party (manager_id, pool_id, name, balance, stock, counted_at, retired)
+      values (1, 1, 'İpek', 0, null, null, false), (1, 1, 'ipek', 0, null, null, false),
+        (1, 1, chr(10240), 0, null, null, false), (1, 1, 'Dart', 0, null, null, true),
+        (1, 1, 'Leeds', 0, 100, now(), false)
+      """,
+    """
+      insert into transfer (manager_id, pool_id, from_id, to_id, pallets, exchanged_at)
+      values (1, 1, 5, 4, 20, now()), (1, 1, 4, 5, 20, now())
+      """,
+    "insert into run (manager_id, pool_id, opened_at, revision, status) values (1, 1, now(), 6, 'open')",
+    """
+      insert into movement (manager_id, pool_id, run_id, step, from_id, to_id, pallets)
+      values (1, 1, 1, 1, 4, 5, 20)
+      """,
+  ]
+
+  test_db.run(main, database.Migrations.steps[..20], inserts: inserts, () => {
+    scene(TestPool { manager: admin(), path: "/pools/1" })
+  })
+}
+
+test "a party that was retired from an open run stays so, and can be brought back, but just once" {
+  with_pool_retired_from_its_run(pool => {
     before = pool.ledger()
-    expect refusal_of(pool.confirm(run.id, 1, `{"pallets":16}`)) == "409 more_than_planned"
-    expect refusal_of(pool.confirm(run.id, 1)) == "409 party_retired"
-    expect pool.ledger() == before and pool.run(run.id) == run and pool.sheet(run.id).body == sheet
+    expect pool.set_retired(4, true).status() == 200 and pool.ledger() == before
+    expect pool.set_retired(4, false).status() == 200 and pool.revision() == 9
+    expect refusal_of(pool.set_retired(4, true)) == "409 in_open_run"
+  })
+}
+
+test "an open run keeps a retired party's movement, which is confirmed once it's brought back" {
+  with_pool_retired_from_its_run(pool => {
+    id = each(4, 5)
+    behind_its_back("alter table party disable trigger user")
+    behind_its_back("update party set retired = id = {id}")
+
+    (before, run) = (pool.ledger(), pool.run(1))
+    expect refusal_of(pool.confirm(1, 1, `{"pallets":21}`)) == "409 more_than_planned"
+    expect refusal_of(pool.confirm(1, 1)) == "409 party_retired"
+    expect pool.ledger() == before and pool.run(1) == run
+    expect csv.rows(pool.sheet(1).body, ',')[1..] == [["1", "Dart", "Leeds", "20", "4", "5"]]
 
     _ = pool.set_retired(id, false)
-    expect pool.confirm(run.id, 1).status() == 201
+    expect pool.confirm(1, 1).status() == 201
   })
 }
 
 test "a run's sheet still checks the stock of a depot that has been retired" {
-  with_server(() => {
-    pool = add_pool(add_manager("Ann"))
-    (leeds, swift) = (pool.add_depot("Leeds", 0), pool.add_carrier("Swift"))
-    _ = pool.transfer(swift, leeds, 10)
-    run = pool.open_run()
-    _ = pool.transfer(leeds, swift, 10)
-    expect pool.set_retired(leeds, true).status() == 200
-    expect pool.sheet(run.id).json_at("depots") == `[{"id":1,"name":"Leeds","short_by":10}]`
+  with_pool_retired_from_its_run(pool => {
+    behind_its_back("update party set stock = 10, counted_at = now() where id = 4")
+    expect pool.sheet(1).json_at("depots") == `[{"id":4,"name":"Dart","short_by":10}]`
   })
 }
 

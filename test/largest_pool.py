@@ -217,6 +217,14 @@ def retire_the_settled(token, pool):
     named = {movement[side] for movement in run["movements"] for side in ("from_id", "to_id")}
     assert (named | {depot["id"] for depot in run["carried"]}).isdisjoint(settled)
 
+    # Settling a party by a transfer doesn't call off its truck.
+    giver = run["movements"][-1]["from_id"]
+    owes = -next(depot["balance"] for depot in unsettled if depot["id"] == giver)
+    other = max(unsettled, key=lambda depot: depot["balance"])["id"]
+    body = {"from_id": giver, "to_id": other, "pallets": owes, "exchanged_at": LONG_AGO}
+    call(token, f"{pool}/transfers", body)
+    assert set_retired(token, pool, giver, True, status=409)["code"] == "in_open_run"
+
 
 def race_retirements(token, rounds):
     pool = f"/pools/{call(token, '/pools', {'name': 'West'})['id']}"
