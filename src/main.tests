@@ -319,6 +319,38 @@ test "a name can't be invisible, or pass for another by what's invisible in it" 
   })
 }
 
+test "a firm isn't added again in Turkish capitals, or with a blank Braille pattern" {
+  with_server(() => {
+    pool = add_fresh_pool(add_manager("Ann"))
+    _ = pool.set_retired(3, true)
+    for name in ["Işık Lojistik", "İpek", "Isik Lojistik"] { _ = pool.add_carrier(name) }
+    for name in ["IŞIK LOJİSTİK", "ipek", "Işık\u{2800}Lojistik", "Leeds\u{2800}", "Dart\u{2800}"] {
+      reply = pool.post("parties", json.object().put("name", name).put("kind", "carrier").finish())
+      expect reply.status() == 409 and reply.text_at("code") == "name_taken"
+    }
+
+    expect pool.post("parties", `{"name":"\u2800","kind":"carrier"}`).status() == 400
+    expect pool.manager.post("/pools", `{"name":"\u2800"}`).status() == 400
+    expect admin().post("/accounts", `{"name":"\u2800","role":"manager"}`).status() == 400
+  })
+}
+
+test "names that are already saved keep working, even if they'd now be refused" {
+  with_pool_retired_from_its_run(pool => {
+    expect admin().get("/pools").text_at("items.0.name") == "\u{2800}"
+    listed = pool.get("parties?all=true")
+    expect List.filled_by(listed.int_at("items.size"), i => listed.text_at("items.{i}.name"))
+      == ["İpek", "ipek", "\u{2800}", "Dart", "Leeds"]
+
+    expect pool.transfer(1, 2, 5).status() == 201 and pool.movements() == ["ipek>İpek 5"]
+    expect pool.post("parties", `{"name":"Swift","kind":"carrier"}`).status() == 201
+
+    _ = (pool.transfer(3, 5, 1), pool.close(1))
+    expect csv.rows(pool.get("plan.csv").body, ',').size == 3
+    expect pool.open_run().trips().sorted() == ["Leeds>\u{2800} 1", "ipek>İpek 5"]
+  })
+}
+
 test "a transfer moves both balances, and a depot's stock unless it was before the count" {
   with_server(() => {
     pool = add_pool(add_manager("ann"))
