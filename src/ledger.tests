@@ -56,12 +56,58 @@ test "no character that leaves no mark makes a new name, and every letter does" 
   set_time_limit(120s)
   for code in 0..0x11_0000 {
     char = Char.of(u32(code)) else continue
-    if char.is_space() or unicode.is_default_ignorable(char) or code is 0..=0x1f | 0x7f..=0x9f {
+    if char.is_space()
+        or unicode.is_default_ignorable(char)
+        or code is 0..=0x1f | 0x7f..=0x9f | 0x2800 {
       for name in ["{char}", "{char}York Hub", "York{char} Hub", "York Hub{char}"] {
         expect not can_share_a_pool(name, "York Hub")
       }
     } else if unicode.is_letter(char) {
       expect can_share_a_pool("York Hub{char}", "York Hub")
+    }
+  }
+}
+
+test "no letter makes a new name in another case, or with its accents typed apart" {
+  set_time_limit(120s)
+  for code in 0..0x11_0000 {
+    char = Char.of(u32(code)) else continue
+    forms: List<Text> = [
+      "{unicode.lower_char(char)}",
+      "{unicode.upper_char(char)}",
+      "{unicode.title_char(char)}",
+      unicode.lower("{char}"),
+      unicode.upper("{char}"),
+      unicode.nfd("{char}"),
+    ]
+
+    for other in forms {
+      if other != "{char}" { expect not can_share_a_pool("X{char}x", "X{other}x") }
+    }
+  }
+}
+
+// The ways to write each letter, or a gap. Those in a row count as the same, and no others do.
+const spellings: List<List<Text>> = [
+  ["i", "I", "ı", "İ", "i\u{307}", "I\u{307}", "İ\u{307}", "i\u{200b}\u{307}"],
+  ["í", "Í", "ı\u{301}", "İ\u{301}"],
+  ["ị", "Ị", "ı\u{323}", "İ\u{323}", "I\u{323}\u{307}"],
+  ["î", "Î"],
+  ["s", "S"],
+  ["ş", "Ş", "s\u{327}"],
+  ["z", "Z"],
+  ["ż", "Ż", "z\u{307}"],
+  [" ", "\u{a0}", "\u{2800}", " \u{2800}\u{2800}", "\u{2800}\u{200b} "],
+]
+
+test "two names count as the same just if their letters do, however those are written" {
+  for row, ways in spellings {
+    for other_row, other_ways in spellings {
+      for one in ways {
+        for other in other_ways {
+          expect can_share_a_pool("Ki{one}k", "kı{other}K") == (row != other_row)
+        }
+      }
     }
   }
 }
