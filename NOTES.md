@@ -92,7 +92,8 @@
 - A name is one line of 1 to 100 characters. Something in it has to be visible, and it can't have a
   control character or a mark that changes the text's direction.
 - A party can't be added if its name differs from another's in the pool only in case, in the kind or
-  number of spaces around its words, or in invisible characters.
+  number of spaces around its words, or in invisible characters. The letters i, I, ı and İ count as
+  one, and U+2800 as a space. Names that are already saved stay, even if they'd now be refused.
 - Retiring a party or bringing it back raises the revision by one. Asking for the state that it already
   has changes nothing. A depot can be retired with pallets on its yard, and keeps that stock and count.
 - Retiring a party is refused with `not_settled` or `in_open_run`, in that order. A confirmed movement

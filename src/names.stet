@@ -11,14 +11,34 @@ fn is_name(text: Str) -> Bool {
 }
 
 // Names have the same key if they differ only in case, in the kind or number of spaces around their
-// words, or in characters that aren't shown.
+// words, or in characters that aren't shown. The four letters i, I, ı and İ count as one.
 pub fn key(name: Str) -> Text {
   var shown = ""
   for char in name.chars {
-    if not unicode.is_default_ignorable(char) { shown.push_char(char) }
+    if char == blank_braille {
+      shown.push(' ')
+    } else if not unicode.is_default_ignorable(char) {
+      shown.push_char(char)
+    }
   }
 
-  unicode.name_key(unicode.words(shown).join(" "))
+  with_one_i(unicode.name_key(unicode.words(shown).join(" ")))
+}
+
+// Unicode lists this as a symbol, though it looks like a space.
+const blank_braille: Char = '\u{2800}'
+
+// Unicode's lower case leaves ı as it is, and makes İ an i with a separate dot, which may come after
+// the letter's other accents. This makes both a plain i, and keeps those accents.
+fn with_one_i(lower: Str) -> Text {
+  var plain = "", is_on_i = false
+  for char in unicode.nfd(lower).chars {
+    if is_on_i and char == '\u{307}' { continue }
+    is_on_i = char is 'i' | 'ı' or (is_on_i and unicode.category(char) == :nonspacing_mark)
+    plain.push_char(if char == 'ı' { 'i' } else { char })
+  }
+
+  plain
 }
 
 test "Unicode's other line breaks don't make one line either" {
