@@ -43,7 +43,7 @@
 //   that none is, and they take turns with retiring under the pool's lock.
 // - A token works after it's been replaced. An account has room for one, and the database won't
 //   store one for the admin, whose token is a setting.
-// - A write is saved after its token's replacement was answered. The claim below says that each
+// - A write is saved after its token's replacement was answered. A claim below says that each
 //   calls `access.hold_token`, which checks the token under a lock that a replacement waits for.
 // - A write is saved though its query was ignored. `WritesTakeNoQuery` refuses it, on any route.
 // - The list of accounts shows a token or a pool. It reads one table, into an `AccountView`, which
