@@ -28,8 +28,8 @@ pub fn key(name: Str) -> Text {
 // Unicode lists this as a symbol, though it looks like a space.
 const blank_braille: Char = '\u{2800}'
 
-// Unicode's lower case leaves ı as it is, and makes İ an i with a separate dot, which may come after
-// the letter's other accents. This makes both a plain i, and keeps those accents.
+// Unicode's lower case leaves ı as it is, and makes İ an i with a separate dot, which may come
+// after the letter's other accents. This makes both a plain i, and keeps those accents.
 fn with_one_i(lower: Str) -> Text {
   var plain = "", is_on_i = false
   for char in unicode.nfd(lower).chars {
