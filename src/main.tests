@@ -24,6 +24,16 @@ const admin_token: Str = "the admin's token for tests"
 with Keys, KeyChecks =
   FakeKeys.with_keys([("DATABASE_URL", "".bytes), ("ADMIN_TOKEN", admin_token.bytes)])
 
+const current_tables: List<db.Step> = database.Migrations.steps
+
+// The tables of earlier builds. Each stops just before the migration that's named beside it.
+const tables_before_dated_changes: List<db.Step> = current_tables[..9]  // add_pool_changed_at
+const tables_before_admin_rule: List<db.Step> = current_tables[..12]    // admin_has_no_stored_token
+const tables_before_retiring: List<db.Step> = current_tables[..19]      // add_party_retired
+
+// party_in_open_run_is_not_retired
+const tables_before_open_run_rule: List<db.Step> = current_tables[..20]
+
 // The proofs stop at what's handed to the database, so in every scene these check the rows at each
 // commit. They read all of a party's transfers for each write, which is too slow for production.
 const audits: List<db.Step> = [
@@ -66,7 +76,15 @@ const audits: List<db.Step> = [
   ),
 ]
 
-fn with_server(scene: fn()) { test_db.run(main, database.Migrations.steps + audits, scene) }
+fn with_server(scene: fn()) { test_db.run(main, current_tables + audits, scene) }
+
+// This has only the rules that a production database has.
+fn with_unaudited_server(scene: fn()) { test_db.run(main, current_tables, scene) }
+
+// Starts the server on what an earlier build left: those tables, with the rows that `inserts` add.
+fn with_saved_rows(tables: [db.Step], inserts: [Sql], scene: fn()) {
+  test_db.run(main, tables, inserts: inserts, scene)
+}
 
 fn with_token(name: Str, token: Str) -> TestClient {
   as_user(name).with_header("authorization", "Bearer {token}")
@@ -74,11 +92,18 @@ fn with_token(name: Str, token: Str) -> TestClient {
 
 fn admin() -> TestClient { with_token("admin", admin_token) }
 
-fn add_manager(name: Str) -> TestClient {
-  body = json.object().text("name", name).text("role", "manager").finish()
-  id = admin().post("/accounts", body).int_at("id")
-  with_token(name, admin().post("/accounts/{id}/token", "").text_at("token"))
+// Has the admin replace the account's token, and returns a client with the new one.
+fn new_token(id: Int) -> TestClient {
+  with_token("account {id}", admin().post("/accounts/{id}/token", "").text_at("token"))
 }
+
+// The admin has id 1, so a server's first new account has id 2.
+fn add_account(name: Str, role: Role) -> TestClient {
+  body = json.object().put("name", name).put("role", role.name).finish()
+  new_token(admin().post("/accounts", body).int_at("id"))
+}
+
+fn add_manager(name: Str) -> TestClient { add_account(name, :manager) }
 
 // A pool, as its manager calls it.
 data TestPool { manager: TestClient, path: Text }
@@ -171,7 +196,7 @@ test "of all the tokens that an account has had, just the latest works" {
 test "the admin can't be given a token that ADMIN_TOKEN doesn't control" {
   with_server(() => {
     refusal = admin().post("/accounts/1/token", "")
-    expect refusal.status() == 409 and refusal.text_at("code") == "token_is_a_setting"
+    expect refusal_of(refusal) == "409 token_is_a_setting"
   })
 }
 
@@ -181,7 +206,7 @@ test "a token that an earlier build stored for the admin no longer works" {
     "update account set token_hash = sha256('7f23e84c5c03e97f6e9f7a7c52fad290') where id = 1",
   ]
 
-  test_db.run(main, database.Migrations.steps[..12], inserts: inserts, () => {
+  with_saved_rows(tables_before_admin_rule, inserts, () => {
     expect with_token("old admin", token).get("/pools").status() == 401
     expect admin().get("/pools").status() == 200
   })
@@ -326,7 +351,7 @@ test "a firm isn't added again in Turkish capitals, or with a blank Braille patt
     for name in ["Işık Lojistik", "İpek", "Isik Lojistik"] { _ = pool.add_carrier(name) }
     for name in ["IŞIK LOJİSTİK", "ipek", "Işık\u{2800}Lojistik", "Leeds\u{2800}", "Dart\u{2800}"] {
       reply = pool.post("parties", json.object().put("name", name).put("kind", "carrier").finish())
-      expect reply.status() == 409 and reply.text_at("code") == "name_taken"
+      expect refusal_of(reply) == "409 name_taken"
     }
 
     expect pool.post("parties", `{"name":"\u2800","kind":"carrier"}`).status() == 400
@@ -376,19 +401,17 @@ test "a refused transfer changes nothing" {
     (leeds, swift) = (pool.add_depot("Leeds", 40), pool.add_carrier("Swift"))
     outsider = add_pool(pool.manager, "South").add_carrier("Other")
 
-    expect pool.transfer(leeds, outsider, 5).text_at("code") == "unknown_party"
+    expect refusal_of(pool.transfer(leeds, outsider, 5)) == "422 unknown_party"
     expect pool.transfer(999, swift, 5).status() == 422
-    expect pool.transfer(swift, swift, 5).text_at("code") == "same_party"
-    expect pool.transfer(leeds, swift, 41).text_at("code") == "not_enough_stock"
-    expect pool.transfer(swift, leeds, 1_000_000_000).text_at("code") == "too_many_pallets"
-    expect pool.transfer(leeds, swift, 5, "2072-02-10T08:00:00Z").text_at("code") == "in_future"
+    expect refusal_of(pool.transfer(swift, swift, 5)) == "400 same_party"
+    expect refusal_of(pool.transfer(leeds, swift, 41)) == "409 not_enough_stock"
+    expect refusal_of(pool.transfer(swift, leeds, 1_000_000_000)) == "409 too_many_pallets"
+    expect refusal_of(pool.transfer(leeds, swift, 5, "2072-02-10T08:00:00Z")) == "400 in_future"
     for pallets in [0, -5, 1_000_000_001] {
       expect pool.transfer(leeds, swift, pallets).status() == 400
     }
 
-    expect TestPool { manager: add_manager("bo"), path: pool.path }.transfer(leeds, swift, 5)
-        .status()
-      == 404
+    expect pool.called_by(add_manager("bo")).transfer(leeds, swift, 5).status() == 404
 
     expect pool.balances() == [0, 0] and pool.stock(0) == 40
     expect pool.get("transfers").int_at("items.size") == 0
@@ -409,7 +432,7 @@ test "a transfer dated before 2000 is refused, and changes nothing" {
 
     for at in too_old {
       refusal = pool.transfer(leeds, swift, 30, at)
-      expect refusal.status() == 400 and refusal.text_at("code") == "too_old"
+      expect refusal_of(refusal) == "400 too_old"
       expect pool.balances() == [0, 0] and pool.stock(0) == 40
       expect pool.revision() == 2 and pool.transfers() == []
     }
@@ -425,7 +448,7 @@ test "a transfer's time can be decades ago or very precise" {
     pool = add_pool(add_manager("ann"))
     (swift, rapid) = (pool.add_carrier("Swift"), pool.add_carrier("Rapid"))
     for at in ["0000-01-01T00:00:00Z", "1969-12-31T23:59:59.123456789+14:00"] {
-      expect pool.transfer(swift, rapid, 1, at).text_at("code") == "too_old"
+      expect refusal_of(pool.transfer(swift, rapid, 1, at)) == "400 too_old"
     }
 
     for at in ["2000-01-01T00:00:00Z", "2000-12-31T23:59:59.123456789+14:00"] {
@@ -451,7 +474,7 @@ test "whatever fails, a transfer that's retried under its key is recorded once" 
   with_server(() => {
     pool = add_pool(add_manager("ann"))
     (leeds, swift) = (pool.add_depot("Leeds", 40), pool.add_carrier("Swift"))
-    keyed = TestPool { manager: pool.manager.with_header("idempotency-key", "k"), path: pool.path }
+    keyed = pool.with_key("k")
 
     _ = simulate(() => keyed.transfer(leeds, swift, 10))
     expect keyed.transfer(leeds, swift, 10).status() == 201
@@ -473,7 +496,7 @@ test "a yard count replaces the stock, and includes the exchanges before it" {
     expect pool.stock(0) == 20
 
     expect pool.count_yard(leeds, -1).status() == 400
-    expect pool.count_yard(swift, 5).text_at("code") == "not_a_depot"
+    expect refusal_of(pool.count_yard(swift, 5)) == "409 not_a_depot"
     expect add_pool(pool.manager, "South").count_yard(leeds, 5).status() == 404
   })
 }
@@ -579,7 +602,7 @@ test "a pool from before changes were dated goes on working" {
       """,
   ]
 
-  test_db.run(main, database.Migrations.steps[..9], inserts: inserts, () => {
+  with_saved_rows(tables_before_dated_changes, inserts, () => {
     pool = TestPool { manager: admin(), path: "/pools/1" }
     move_clock(-2h)
     expect pool.transfer(1, 2, 5).status() == 201
@@ -600,7 +623,7 @@ test "a saved transfer from before 2000 still counts, and can be undone and reco
       """,
   ]
 
-  test_db.run(main, database.Migrations.steps, inserts: inserts, () => {
+  with_saved_rows(current_tables, inserts, () => {
     pool = TestPool { manager: admin(), path: "/pools/1" }
     listed = pool.get("transfers")
     expect [0, 1].map(i => listed.text_at("items.{i}.exchanged_at"))
@@ -647,7 +670,7 @@ test "there's no plan while a depot owes more than it holds" {
 
     _ = pool.count_yard(leeds, 22)
     refusal = pool.get("plan")
-    expect refusal.status() == 409 and refusal.text_at("code") == "not_enough_stock"
+    expect refusal_of(refusal) == "409 not_enough_stock"
     expect refusal.json_at("depots") == `[{"id":1,"name":"Leeds","short_by":8}]`
 
     _ = pool.count_yard(leeds, 30)
@@ -721,9 +744,6 @@ test "a plan isn't kept for a transfer that the database has lost" {
     expect pool.movements() == ["Swift>Rapid 30"]
   })
 }
-
-// This has only the rules that a production database has.
-fn with_unaudited_server(scene: fn()) { test_db.run(main, database.Migrations.steps, scene) }
 
 test "the database refuses to change a saved transfer" {
   with_unaudited_server(() => {
@@ -819,8 +839,8 @@ test "there's no download of a plan that's out of date or can't be carried out" 
     expect pool.get("plan.csv?revision=").status() == 400
 
     _ = pool.transfer(swift, leeds, 1, last_month)
-    expect pool.get("plan.csv?revision={reviewed}").text_at("code") == "stale_plan"
-    expect pool.get("plan.csv").text_at("code") == "not_enough_stock"
+    expect refusal_of(pool.get("plan.csv?revision={reviewed}")) == "409 stale_plan"
+    expect refusal_of(pool.get("plan.csv")) == "409 not_enough_stock"
   })
 }
 
@@ -839,8 +859,12 @@ fn add_short_pool(manager: TestClient) -> TestPool {
   pool
 }
 
+fn TestPool.called_by(self, caller: TestClient) -> TestPool {
+  TestPool { manager: caller, path: @path }
+}
+
 fn TestPool.with_key(self, key: Str) -> TestPool {
-  TestPool { manager: @manager.with_header("idempotency-key", key), path: @path }
+  @called_by(@manager.with_header("idempotency-key", key))
 }
 
 // Everything that a transfer or a count would change.
@@ -1042,7 +1066,7 @@ fn TestPool.confirm(self, run_id: Int, step: Int, body: Str = `{}`) -> Reply {
   @post("runs/{run_id}/movements/{step}/confirm", body)
 }
 
-test "a confirmation is refused in the ticket's order, and then changes nothing" {
+test "a confirmation is refused for its run's reasons before its transfer's, and changes nothing" {
   with_server(() => {
     pool = add_short_pool(add_manager("ann"))
     run = pool.open_run()
@@ -1307,7 +1331,7 @@ test "a truck that's on a run's sheet isn't on the plan's CSV too" {
     run = pool.open_run()
     for query in ["", "?revision=5"] {
       reply = pool.get("plan.csv{query}")
-      expect reply.status() == 409 and reply.text_at("code") == "run_open"
+      expect refusal_of(reply) == "409 run_open"
     }
 
     expect refusal_of(pool.get("plan.csv?revision=4")) == "409 stale_plan"
@@ -1411,7 +1435,7 @@ test "a run is only found in its own pool, and by that pool's manager" {
     _ = first.open_run()
     (run, before) = (pool.open_run(), pool.ledger())
 
-    intruder = TestPool { manager: add_manager("Bo"), path: pool.path }
+    intruder = pool.called_by(add_manager("Bo"))
     expect intruder.post("runs", `{"revision":0}`).status() == 404
     expect intruder.post("runs", `{}`).status() == 404 and intruder.get("runs").status() == 404
     for tried in [intruder, first] {
@@ -1524,7 +1548,7 @@ test "only a pool's manager retires its parties, and only by a true or a false" 
     _ = pool.set_retired(4, true)
     before = pool.ledger()
 
-    intruder = TestPool { manager: add_manager("Bo"), path: pool.path }
+    intruder = pool.called_by(add_manager("Bo"))
     south = add_pool(pool.manager, "South")
     for retired in [false, true] {
       for (tried, id) in [(intruder, 4), (south, 4), (pool, 99)] {
@@ -1565,7 +1589,7 @@ test "a party from before there was retiring isn't retired, and can be" {
     "insert into party (manager_id, pool_id, name, balance) values (1, 1, 'Dart', 0)",
   ]
 
-  test_db.run(main, database.Migrations.steps[..19], inserts: inserts, () => {
+  with_saved_rows(tables_before_retiring, inserts, () => {
     pool = TestPool { manager: admin(), path: "/pools/1" }
     expect pool.get("parties").json_at("items.0.retired") == "false"
     expect pool.set_retired(1, true).json_at("retired") == "true" and pool.revision() == 2
@@ -1648,7 +1672,7 @@ test "a party can't be retired while an open run has a truck for it" {
     before = pool.ledger()
     for id in [3, 1] {
       reply = pool.set_retired(id, true)
-      expect reply.status() == 409 and reply.text_at("code") == "in_open_run"
+      expect refusal_of(reply) == "409 in_open_run"
       expect pool.set_retired(id, false).status() == 200 and pool.ledger() == before
     }
 
@@ -1699,7 +1723,7 @@ fn with_pool_retired_from_its_run(scene: fn(TestPool)) {
       """,
   ]
 
-  test_db.run(main, database.Migrations.steps[..20], inserts: inserts, () => {
+  with_saved_rows(tables_before_open_run_rule, inserts, () => {
     scene(TestPool { manager: admin(), path: "/pools/1" })
   })
 }
@@ -1805,15 +1829,6 @@ test "a party that's retired or brought back several times at once raises the re
 
 // ## Tokens that are replaced during a write
 
-fn new_token(id: Int) -> TestClient {
-  with_token("account {id}", admin().post("/accounts/{id}/token", "").text_at("token"))
-}
-
-fn add_staff(name: Str) -> TestClient {
-  body = json.object().put("name", name).put("role", "staff").finish()
-  new_token(admin().post("/accounts", body).int_at("id"))
-}
-
 fn works(client: TestClient) -> Bool { client.get("/pools").status() == 200 }
 
 // The admin replaces the account's token while the body of its `write` is still arriving. Returns
@@ -1834,7 +1849,7 @@ fn replace_during(
 
 test "a token that's replaced during its request gets no token, and adds no account" {
   with_server(() => {
-    (ann, sam, _) = (add_manager("Ann"), add_staff("Sam"), add_staff("Tess"))
+    (ann, sam, _) = (add_manager("Ann"), add_account("Sam", :staff), add_account("Tess", :staff))
     (path, body) = each(
       ("/accounts/3/token", `{}`),
       ("/accounts/2/token", `{}`),
@@ -1858,7 +1873,7 @@ test "a transfer whose token is replaced during it isn't saved, and doesn't use 
   with_server(() => {
     var pool = add_fresh_pool(add_manager("Ann"))
     (reply, new_ann) = replace_during(2, pool.manager, slow => {
-      TestPool { manager: slow, path: pool.path }.with_key("k").transfer(1, 3, 10)
+      pool.called_by(slow).with_key("k").transfer(1, 3, 10)
     })
 
     pool.manager = new_ann
@@ -1884,7 +1899,7 @@ const every_write: List<(Text, Text, Text)> = [
 // Returns Sam, who is staff and has account 3. Dart owes in both his pools, and the first has a
 // run.
 fn set_up_for_every_write() -> TestClient {
-  (_, sam) = (add_manager("Ann"), add_staff("Sam"))
+  (_, sam) = (add_manager("Ann"), add_account("Sam", :staff))
   (first, second) = (add_fresh_pool(sam), add_fresh_pool(sam))
   _ = (first.transfer(1, 3, 20), second.transfer(4, 6, 20), first.open_run())
   sam
@@ -1939,7 +1954,7 @@ test "any write that races its token's replacement is saved before that's answer
 test "of two staff who replace each other's tokens at once, just one does" {
   set_time_limit(5m)
   with_server(() => {
-    staff = [add_staff("Sam"), add_staff("Tess")]
+    staff = [add_account("Sam", :staff), add_account("Tess", :staff)]
     replies = simulate(only: [], () => {
       tasks.map_index(2, i => staff[i].with_slow_body(500ms).post("/accounts/{3 - i}/token", `{}`))
     })
@@ -1960,7 +1975,7 @@ test "a run isn't opened, nor a movement confirmed, by a request that would be p
     for pallets in [10, 60] { _ = pool.transfer(1, 3, pallets) }
     for revision in [4, 5] {
       reply = pool.post("runs?revision={revision}", `{}`)
-      expect reply.status() == 400 and reply.text_at("code") == "unexpected_query"
+      expect refusal_of(reply) == "400 unexpected_query"
     }
 
     expect pool.post("runs", `{"revision":null}`).status() == 400
@@ -1991,7 +2006,7 @@ test "every write refuses any query and saves nothing, but takes a bare question
     keyed = sam.with_header("idempotency-key", "k")
     for query in ["x", "revision=4", "limit=", "=", "&", "?", "%20", "%zz", "a=1&a=2"] {
       reply = keyed.call(method, "{path}?{query}", body)
-      expect reply.status() == 400 and reply.text_at("code") == "unexpected_query"
+      expect refusal_of(reply) == "400 unexpected_query"
       expect saved_rows() == before
     }
 
@@ -2114,6 +2129,19 @@ fn Diary.set_retired(edit self, pool: TestPool, id: Int, retired: Bool, runs: [L
 
 const model_names: List<Text> = ["Leeds", "York", "Swift", "=Rapid"]
 
+// Adds the four parties to an empty pool. Each depot holds four pallets.
+fn begin_diary(pool: TestPool) -> Diary {
+  var diary = Diary {}
+  for name in model_names[..2] { diary.counts[pool.add_depot(name, 4)] = (4, Clock.now()) }
+  for name in model_names[2..] { _ = pool.add_carrier(name) }
+  diary
+}
+
+fn expect_parties_to_agree(pool: TestPool, diary: Diary) {
+  expect pool.parties().map(party => (party.balance, party.stock, party.retired))
+    == [1, 2, 3, 4].map(id => (-diary.received(id), diary.stock(id), diary.retired.has(id)))
+}
+
 fn id_named(cell: Str) -> Int {
   1 + (model_names.find(csv.unescape_formula(cell)) else panic("no party has that name"))
 }
@@ -2122,9 +2150,7 @@ fn id_named(cell: Str) -> Int {
 // run is open, the CSV has to be refused instead.
 fn expect_plan_to_settle(pool: TestPool, diary: Diary, has_open_run: Bool = false) {
   (plan, sheet) = (pool.get("plan"), pool.get("plan.csv"))
-  if has_open_run {
-    expect sheet.status() == 409 and sheet.text_at("code") == "run_open"
-  }
+  if has_open_run { expect refusal_of(sheet) == "409 run_open" }
 
   short = [1, 2].filter(id => (diary.stock(id) else 0) < diary.received(id))
   if not short.is_empty() {
@@ -2160,9 +2186,7 @@ test "the server agrees with a plain diary of transfers and counts" (actions: [A
   set_time_limit(5m)
   with_server(() => {
     pool = add_pool(add_manager("ann"))
-    var diary = Diary {}
-    for name in model_names[..2] { diary.counts[pool.add_depot(name, 4)] = (4, Clock.now()) }
-    for name in model_names[2..] { _ = pool.add_carrier(name) }
+    var diary = begin_diary(pool)
 
     back_up()
     var backed_up = copy diary
@@ -2197,8 +2221,7 @@ test "the server agrees with a plain diary of transfers and counts" (actions: [A
         }
       }
 
-      expect pool.parties().map(party => (party.balance, party.stock, party.retired))
-        == [1, 2, 3, 4].map(id => (-diary.received(id), diary.stock(id), diary.retired.has(id)))
+      expect_parties_to_agree(pool, diary)
       expect_plan_to_settle(pool, diary)
     }
   })
@@ -2323,9 +2346,7 @@ test "runs agree with the diary, whatever is recorded while they're open" (
   set_time_limit(5m)
   with_server(() => {
     pool = add_pool(add_manager("ann"))
-    var diary = Diary {}, runs = List<ListedRun>()
-    for name in model_names[..2] { diary.counts[pool.add_depot(name, 4)] = (4, Clock.now()) }
-    for name in model_names[2..] { _ = pool.add_carrier(name) }
+    var diary = begin_diary(pool), runs = List<ListedRun>()
 
     // Both depots begin in debt, and may be short.
     exchanged_at = time.parse(last_month) else panic("it's a valid time")
@@ -2366,8 +2387,7 @@ test "runs agree with the diary, whatever is recorded while they're open" (
         }
       }
 
-      expect pool.parties().map(party => (party.balance, party.stock, party.retired))
-        == [1, 2, 3, 4].map(id => (-diary.received(id), diary.stock(id), diary.retired.has(id)))
+      expect_parties_to_agree(pool, diary)
       expect pool.transfers().size == diary.transfers.size
       expect runs.map(run => pool.run(run.id)) == runs
       expect_sheet_to_be_safe(pool, diary, runs[runs.size - 1])
@@ -2433,7 +2453,7 @@ test "nothing that another manager is sent depends on what's in my pool" {
 
     // Bo tries Ann's names and ids, in his own pool and in hers.
     (york, rapid) = (other.add_depot("York", 9), other.add_carrier("Rapid"))
-    intruder = TestPool { manager: other.manager, path: pool.path }
+    intruder = pool.called_by(other.manager)
     for tried in [other, intruder] {
       _ = tried.transfer(york, rapid, 2)
       _ = tried.transfer(leeds, swift, 10)
@@ -2464,7 +2484,7 @@ test "nothing that another manager is sent depends on what's in my run" {
     )
 
     // Bo tries Ann's run and his own, in her pool and in his.
-    for tried in pools.map(pool => TestPool { manager: pools[1].manager, path: pool.path }) {
+    for tried in pools.map(pool => pool.called_by(pools[1].manager)) {
       for run_id in [1, 2] {
         _ = [tried.sheet(run_id), tried.confirm(run_id, 1), tried.close(run_id)]
       }
