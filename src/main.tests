@@ -1,166 +1,26 @@
 // These tests run the real server beside an empty database, on a simulated network and clock.
 import csv
 import error
-import json { Json }
-import keys { FakeKeys }
-import sql
+import json
+import sql { Sql }
 import tasks
 import time
 import server/access_test { Customer }
-import server/db { Schema }
-import server/db_rules
 import server/request_search
-import server/scenarios {
-  Reply, TestClient, anonymous, as_user, becomes_true, day, kill, move_clock, start, wait,
-}
+import server/scenarios { Reply, TestClient, anonymous, kill, move_clock, start, wait }
 import server/test_db
 import server/two_worlds
-
-with scenarios
-
-const admin_token: Str = "the admin's token for tests"
-
-// The test database accepts any client, so its password is empty.
-with Keys, KeyChecks =
-  FakeKeys.with_keys([("DATABASE_URL", "".bytes), ("ADMIN_TOKEN", admin_token.bytes)])
-
-const current_tables: List<db.Step> = database.Migrations.steps
-
-// The tables of earlier builds. Each stops just before the migration that's named beside it.
-const tables_before_dated_changes: List<db.Step> = current_tables[..9]  // add_pool_changed_at
-const tables_before_admin_rule: List<db.Step> = current_tables[..12]    // admin_has_no_stored_token
-const tables_before_retiring: List<db.Step> = current_tables[..19]      // add_party_retired
-
-// party_in_open_run_is_not_retired
-const tables_before_open_run_rule: List<db.Step> = current_tables[..20]
-
-// The proofs stop at what's handed to the database, so in every scene these check the rows at each
-// commit. They read all of a party's transfers for each write, which is too slow for production.
-const audits: List<db.Step> = [
-  db_rules.always(
-    "balance_adds_up",
-    "party",
-    """
-      balance = (select coalesce(sum(pallets), 0) from transfer where from_id = party.id)
-        - (select coalesce(sum(pallets), 0) from transfer where to_id = party.id)
-      """,
-  ),
-  db_rules.on_update(
-    "count_follows_transfers",
-    "party",
-    """
-      new.counted_at is not distinct from old.counted_at
-        or new.counted_at > old.counted_at and not exists (
-          select from transfer where new.id in (from_id, to_id) and exchanged_at >= new.counted_at)
-      """,
-  ),
-  // The list is paged by id, so nothing may be saved behind a transfer that can already be read.
-  db_rules.on_insert(
-    "transfer_is_listed_last",
-    "transfer",
-    "not exists (select from transfer where pool_id = new.pool_id and id > new.id)",
-  ),
-  db_rules.on_insert(
-    "retired_party_has_no_transfer",
-    "transfer",
-    "not exists (select from party where id in (new.from_id, new.to_id) and retired)",
-  ),
-  db_rules.on_update(
-    "retired_party_is_kept_as_it_was",
-    "party",
-    """
-      not (old.retired or new.retired) or new.balance = old.balance
-        and new.stock is not distinct from old.stock
-        and new.counted_at is not distinct from old.counted_at
-      """,
-  ),
-]
-
-fn with_server(scene: fn()) { test_db.run(main, current_tables + audits, scene) }
-
-// This has only the rules that a production database has.
-fn with_unaudited_server(scene: fn()) { test_db.run(main, current_tables, scene) }
-
-// Starts the server on what an earlier build left: those tables, with the rows that `inserts` add.
-fn with_saved_rows(tables: [db.Step], inserts: [Sql], scene: fn()) {
-  test_db.run(main, tables, inserts: inserts, scene)
+import ./scenes/helpers/server {
+  add_account, add_manager, admin, back_up, behind_its_back, current_tables, new_token, refusal_of,
+  restore, tables_before_admin_rule, tables_before_dated_changes, tables_before_open_run_rule,
+  tables_before_retiring, with_saved_rows, with_server, with_token, with_unaudited_server,
+}
+import ./scenes/helpers/test_pool {
+  ListedBalance, ListedMovement, ListedParty, ListedRun, ListedTransfer, TestPool, add_fresh_pool,
+  add_pool, add_pool_with_dart, add_short_pool, last_month, run_in,
 }
 
-fn with_token(name: Str, token: Str) -> TestClient {
-  as_user(name).with_header("authorization", "Bearer {token}")
-}
-
-fn admin() -> TestClient { with_token("admin", admin_token) }
-
-// Has the admin replace the account's token, and returns a client with the new one.
-fn new_token(id: Int) -> TestClient {
-  with_token("account {id}", admin().post("/accounts/{id}/token", "").text_at("token"))
-}
-
-// The admin has id 1, so a server's first new account has id 2.
-fn add_account(name: Str, role: Role) -> TestClient {
-  body = json.object().put("name", name).put("role", role.name).finish()
-  new_token(admin().post("/accounts", body).int_at("id"))
-}
-
-fn add_manager(name: Str) -> TestClient { add_account(name, :manager) }
-
-// A pool, as its manager calls it.
-data TestPool { manager: TestClient, path: Text }
-
-fn add_pool(manager: TestClient, name: Str = "North") -> TestPool {
-  id = manager.post("/pools", json.object().put("name", name).finish()).int_at("id")
-  TestPool { manager, path: "/pools/{id}" }
-}
-
-fn TestPool.get(self, rest: Str) -> Reply { @manager.get("{@path}/{rest}") }
-fn TestPool.post(self, rest: Str, body: Str) -> Reply { @manager.post("{@path}/{rest}", body) }
-
-fn TestPool.add_depot(self, name: Str, stock: Int) -> Int {
-  body = json.object().put("name", name).put("kind", "depot").put("stock", stock).finish()
-  @post("parties", body).int_at("id")
-}
-
-fn TestPool.add_carrier(self, name: Str) -> Int {
-  @post("parties", json.object().put("name", name).put("kind", "carrier").finish()).int_at("id")
-}
-
-fn TestPool.transfer(self, from_id: Int, to_id: Int, pallets: Int, at: Str? = none) -> Reply {
-  var body = json.object().put("from_id", from_id).put("to_id", to_id).put("pallets", pallets)
-  if at is some(exchanged_at) { body = body.put("exchanged_at", exchanged_at) }
-  @post("transfers", body.finish())
-}
-
-fn TestPool.count_yard(self, depot_id: Int, stock: Int) -> Reply {
-  @manager.put("{@path}/parties/{depot_id}/stock", json.object().put("stock", stock).finish())
-}
-
-fn TestPool.balances(self) -> List<Int> {
-  listed = @get("parties")
-  List.filled_by(listed.int_at("items.size"), i => listed.int_at("items.{i}.balance"))
-}
-
-fn TestPool.stock(self, position: Int) -> Int { @get("parties").int_at("items.{position}.stock") }
-
-data ListedPool is Json { id: Int, revision: Int }
-
-// This reads the list of pools, since a refused plan has no revision.
-fn TestPool.revision(self) -> Int {
-  pools = json.decode<List<ListedPool>>(@manager.get("/pools").json_at("items"))
-  (pools.first_where(pool => "/pools/{pool.id}" == @path) else panic("it's listed")).revision
-}
-
-// Each of the plan's movements, as in "Leeds>Swift 10".
-fn TestPool.movements(self) -> List<Text> {
-  plan = @get("plan")
-  List.filled_by(plan.int_at("movements.size"), i => {
-    at = "movements.{i}"
-    "{plan.text_at("{at}.from")}>{plan.text_at("{at}.to")} {plan.int_at("{at}.pallets")}"
-  })
-}
-
-// The clock starts on 2027-03-01, so this is before any yard's count.
-const last_month: Str = "2027-02-10T08:00:00Z"
+with main
 
 test "only staff hand out tokens, and a new token ends the last one" {
   with_server(() => {
@@ -501,27 +361,6 @@ test "a yard count replaces the stock, and includes the exchanges before it" {
   })
 }
 
-data ListedTransfer { from_id: Int, to_id: Int, pallets: Int, exchanged_at: Moment }
-
-data ListedParty {
-  id: Int,
-  balance: Int,
-  stock: Int? = none,
-  counted_at: Moment? = none,
-  retired: Bool,
-}
-
-ListedTransfer is Json
-ListedParty is Json
-
-fn TestPool.transfers(self) -> List<ListedTransfer> {
-  json.decode<List<ListedTransfer>>(@get("transfers").json_at("items"))
-}
-
-fn TestPool.parties(self, query: Str = "?all=true") -> List<ListedParty> {
-  json.decode<List<ListedParty>>(@get("parties{query}").json_at("items"))
-}
-
 test "when counts and transfers race, the stock is the last count less the transfers dated from then on" {
   set_time_limit(5m)
   with_server(() => {
@@ -678,11 +517,6 @@ test "there's no plan while a depot owes more than it holds" {
   })
 }
 
-// Sends a statement that doesn't come from the server.
-fn behind_its_back(statement: sql.Statement) {
-  with db.Pool = db.new_pool(), db.Db = test_db.of_scene() { _ = db.execute(statement) }
-}
-
 test "a plan is kept until its own pool changes" {
   with_server(() => {
     pool = add_pool(add_manager("ann"))
@@ -697,37 +531,6 @@ test "a plan is kept until its own pool changes" {
     _ = pool.transfer(swift, rapid, 1)
     expect pool.movements() == ["RAPID>SWIFT 6"]
   })
-}
-
-fn back_up() {
-  behind_its_back("""
-    do $$ begin
-      drop table if exists old_pool, old_party, old_transfer;
-      create table old_pool as select * from pool;
-      create table old_party as select * from party;
-      create table old_transfer as select * from transfer;
-    end $$
-    """)
-}
-
-// Loses the changes since `back_up` while the server runs, as a restore or a failover can.
-fn restore() {
-  behind_its_back("""
-    do $$ begin
-      alter table pool disable trigger user;
-      alter table party disable trigger user;
-      alter table transfer disable trigger user;
-      delete from transfer;
-      delete from party;
-      delete from pool;
-      insert into pool select * from old_pool;
-      insert into party select * from old_party;
-      insert into transfer select * from old_transfer;
-      alter table pool enable trigger user;
-      alter table party enable trigger user;
-      alter table transfer enable trigger user;
-    end $$
-    """)
 }
 
 test "a plan isn't kept for a transfer that the database has lost" {
@@ -844,71 +647,6 @@ test "there's no download of a plan that's out of date or can't be carried out" 
   })
 }
 
-// ## Runs
-
-// A pool in which York owes 60 pallets and holds 25. The ids are 1 to 4 in a server's first pool.
-fn add_short_pool(manager: TestClient) -> TestPool {
-  pool = add_pool(manager)
-  (leeds, york, hull) =
-    (pool.add_depot("Leeds", 100), pool.add_depot("York", 0), pool.add_depot("Hull", 100))
-  swift = pool.add_carrier("Swift")
-  _ = pool.transfer(leeds, york, 40)
-  _ = pool.transfer(hull, york, 20)
-  _ = pool.transfer(leeds, swift, 10)
-  _ = pool.count_yard(york, 25)
-  pool
-}
-
-fn TestPool.called_by(self, caller: TestClient) -> TestPool {
-  TestPool { manager: caller, path: @path }
-}
-
-fn TestPool.with_key(self, key: Str) -> TestPool {
-  @called_by(@manager.with_header("idempotency-key", key))
-}
-
-// Everything that a transfer or a count would change.
-fn TestPool.ledger(self) -> (Int, List<ListedParty>, List<ListedTransfer>) {
-  (@revision(), @parties(), @transfers())
-}
-
-// A refusal's status and code, as in "409 run_open".
-fn refusal_of(reply: Reply) -> Text { "{reply.status()} {reply.text_at("code")}" }
-
-data ListedMovement is Json {
-  step: Int,
-  from_id: Int,
-  from: Text,
-  to_id: Int,
-  to: Text,
-  pallets: Int,
-  delivered: Int? = none,
-  transfer_id: Int? = none,
-}
-
-data ListedBalance { id: Int, name: Text, balance: Int }
-
-data ListedRun is Json {
-  id: Int,
-  opened_at: Moment,
-  revision: Int,
-  status: Text,
-  movements: List<ListedMovement>,
-  carried: List<ListedBalance>,
-}
-
-fn run_in(reply: Reply) -> ListedRun { json.decode_strict<ListedRun>(reply.body) }
-fn TestPool.run(self, id: Int) -> ListedRun { run_in(@get("runs/{id}")) }
-
-fn TestPool.open_run(self, body: Str = `{}`) -> ListedRun {
-  reply = @post("runs", body)
-  expect reply.status() == 201
-  run_in(reply)
-}
-
-fn ListedRun.trips(self) -> List<Text> { @movements.map(it => "{it.from}>{it.to} {it.pallets}") }
-fn ListedRun.balances(self) -> List<Text> { @carried.map(it => "{it.name} {it.balance}") }
-
 test "a run settles what it can of a pool that has no plan, and opening it changes nothing" {
   with_server(() => {
     pool = add_short_pool(add_manager("Ann"))
@@ -1000,8 +738,6 @@ test "whatever fails, a run that's retried under its key is opened once, and who
   })
 }
 
-fn TestPool.close(self, run_id: Int) -> Reply { @post("runs/{run_id}/close", "") }
-
 test "a run can be closed twice, keeps its movements, and makes way for the next" {
   with_server(() => {
     pool = add_short_pool(add_manager("ann"))
@@ -1060,10 +796,6 @@ test "the database refuses to reopen a run, or to open a second" {
     _ = pool.close(run.id)
     expect behind_its_back("update run set status = 'open'") fails error.Error { status: 500, .. }
   })
-}
-
-fn TestPool.confirm(self, run_id: Int, step: Int, body: Str = `{}`) -> Reply {
-  @post("runs/{run_id}/movements/{step}/confirm", body)
 }
 
 test "a confirmation is refused for its run's reasons before its transfer's, and changes nothing" {
@@ -1231,8 +963,6 @@ test "the database refuses to change a movement, or to confirm it by another's t
     expect pool.run(run_id) == run
   })
 }
-
-fn TestPool.sheet(self, run_id: Int) -> Reply { @get("runs/{run_id}/sheet.csv") }
 
 test "a run's sheet is the plan's CSV without the confirmed movements, until the run closes" {
   with_server(() => {
@@ -1451,23 +1181,6 @@ test "a run is only found in its own pool, and by that pool's manager" {
     expect pool.confirm(run.id, 21).status() == 404 and pool.close(99).status() == 404
     expect pool.run(run.id) == run and pool.ledger() == before
   })
-}
-
-// ## Retired parties
-
-fn TestPool.set_retired(self, id: Int, retired: Bool) -> Reply {
-  @manager.put("{@path}/parties/{id}/retired", json.object().put("retired", retired).finish())
-}
-
-// Leeds (1) is owed 15 pallets by Swift (3). York (2) is settled, and so is Dart (4), by run 1.
-fn add_pool_with_dart(manager: TestClient) -> TestPool {
-  pool = add_pool(manager)
-  (leeds, _) = (pool.add_depot("Leeds", 100), pool.add_depot("York", 30))
-  (swift, dart) = (pool.add_carrier("Swift"), pool.add_carrier("Dart"))
-  _ = pool.transfer(leeds, dart, 20)
-  _ = pool.confirm(pool.open_run().id, 1)
-  _ = pool.transfer(leeds, swift, 15)
-  pool
 }
 
 test "retiring a party or bringing it back raises the revision, and asking again doesn't" {
@@ -1827,8 +1540,6 @@ test "a party that's retired or brought back several times at once raises the re
   })
 }
 
-// ## Tokens that are replaced during a write
-
 fn works(client: TestClient) -> Bool { client.get("/pools").status() == 200 }
 
 // The admin replaces the account's token while the body of its `write` is still arriving. Returns
@@ -1860,13 +1571,6 @@ test "a token that's replaced during its request gets no token, and adds no acco
     expect reply.status() == 401 and reply.body == sam.get("/pools").body
     expect works(new_sam) and works(ann) and admin().get("/accounts").int_at("items.size") == 4
   })
-}
-
-// The depots Leeds (1), which holds 100, and York (2), and the carrier Dart (3).
-fn add_fresh_pool(manager: TestClient) -> TestPool {
-  pool = add_pool(manager)
-  _ = (pool.add_depot("Leeds", 100), pool.add_depot("York", 0), pool.add_carrier("Dart"))
-  pool
 }
 
 test "a transfer whose token is replaced during it isn't saved, and doesn't use up its key" {
@@ -1967,8 +1671,6 @@ test "of two staff who replace each other's tokens at once, just one does" {
   })
 }
 
-// ## Queries on writes
-
 test "a run isn't opened, nor a movement confirmed, by a request that would be partly ignored" {
   with_server(() => {
     pool = add_fresh_pool(add_manager("Ann"))
@@ -2037,8 +1739,6 @@ test "a query doesn't hide who may call a write, or whether there is one, and a 
     expect ann.get("/pools?x").body == `{"items":[]}`
   })
 }
-
-// ## Generated histories
 
 // Parties 1 and 2 are depots, and 3 and 4 are carriers.
 type PartyId = Int where 1 <= it <= 4
