@@ -7,58 +7,20 @@ import tasks
 import time
 import server/access_test { Customer }
 import server/request_search
-import server/scenarios { Reply, TestClient, anonymous, kill, move_clock, start, wait }
-import server/test_db
+import server/scenarios { Reply, anonymous, kill, move_clock, start, wait }
 import server/two_worlds
 import ./scenes/helpers/server {
-  add_account, add_manager, admin, back_up, behind_its_back, current_tables, new_token, refusal_of,
-  restore, tables_before_admin_rule, tables_before_dated_changes, tables_before_open_run_rule,
+  add_manager, admin, back_up, behind_its_back, current_tables, refusal_of, restore,
+  tables_before_admin_rule, tables_before_dated_changes, tables_before_open_run_rule,
   tables_before_retiring, with_saved_rows, with_server, with_token, with_unaudited_server,
 }
 import ./scenes/helpers/test_pool {
   ListedBalance, ListedMovement, ListedParty, ListedRun, ListedTransfer, TestPool, add_fresh_pool,
   add_pool, add_pool_with_dart, add_short_pool, last_month, run_in,
 }
+import ./scenes/helpers/writes { every_write, saved_rows, set_up_for_every_write }
 
 with main
-
-test "only staff hand out tokens, and a new token ends the last one" {
-  with_server(() => {
-    ann = add_manager("ann")
-    expect ann.post("/pools", `{"name":"North"}`).status() == 201
-    expect anonymous().post("/pools", `{"name":"North"}`).status() == 401
-    expect ann.post("/accounts/2/token", "").status() == 403
-    expect admin().post("/accounts/2/token", "").status() == 201
-    expect ann.post("/pools", `{"name":"South"}`).status() == 401
-  })
-}
-
-test "of all the tokens that an account has had, just the latest works" {
-  with_server(() => {
-    expect admin().post("/accounts", `{"name":"ann","role":"manager"}`).int_at("id") == 2
-    expect admin().post("/accounts", `{"name":"bo","role":"staff"}`).int_at("id") == 3
-
-    var tokens: List<List<Text>> = [[admin_token], [], []]
-    for id in [each(1..=3), each(1..=3), each(1..=3)] {
-      reply = admin().post("/accounts/{id}/token", "")
-      if reply.status() == 201 { tokens[id - 1].push(reply.text_at("token")) }
-
-      for had in tokens {
-        for i, token in had {
-          status = with_token("holder", token).get("/pools").status()
-          expect status == if i == had.size - 1 { 200 } else { 401 }
-        }
-      }
-    }
-  })
-}
-
-test "the admin can't be given a token that ADMIN_TOKEN doesn't control" {
-  with_server(() => {
-    refusal = admin().post("/accounts/1/token", "")
-    expect refusal_of(refusal) == "409 token_is_a_setting"
-  })
-}
 
 test "a token that an earlier build stored for the admin no longer works" {
   token = "7f23e84c5c03e97f6e9f7a7c52fad290"
@@ -69,58 +31,6 @@ test "a token that an earlier build stored for the admin no longer works" {
   with_saved_rows(tables_before_admin_rule, inserts, () => {
     expect with_token("old admin", token).get("/pools").status() == 401
     expect admin().get("/pools").status() == 200
-  })
-}
-
-test "only staff list the accounts, in order and a page at a time" {
-  with_server(() => {
-    ann = add_manager("Ann")
-    expect admin().post("/accounts", `{"name":"Bob","role":"staff"}`).int_at("id") == 3
-    bob = with_token("Bob", admin().post("/accounts/3/token", "").text_at("token"))
-    expect bob.post("/accounts", `{"name":"Cy","role":"manager"}`).status() == 201
-
-    accounts = [
-      `{"id":1,"name":"admin","role":"staff"}`,
-      `{"id":2,"name":"Ann","role":"manager"}`,
-      `{"id":3,"name":"Bob","role":"staff"}`,
-      `{"id":4,"name":"Cy","role":"manager"}`,
-    ]
-
-    for staff in [bob, admin()] {
-      expect staff.get("/accounts").body == "\{\"items\":[{accounts.join(",")}]}"
-      first = staff.get("/accounts?limit=3")
-      expect first.json_at("items") == "[{accounts[..3].join(",")}]"
-      expect staff.get("/accounts?limit=3&after={first.text_at("next")}").body
-        == "\{\"items\":[{accounts[3]}]}"
-    }
-
-    expect ann.get("/accounts").status() == 403
-    expect anonymous().get("/accounts").status() == 401
-  })
-}
-
-test "no page of accounts depends on a token or on a manager's pools" {
-  with_server(() => {
-    for name in ["ann", "bo"] {
-      _ = admin().post("/accounts", json.object().put("name", name).put("role", "manager").finish())
-    }
-
-    // The shorter page ends at Ann, so its `next` is made from her row.
-    paths = ["/accounts", "/accounts?limit=2"]
-    before = paths.map(path => admin().get(path).body)
-    for _ in 0..2 {
-      pool = add_pool(with_token("ann", admin().post("/accounts/2/token", "").text_at("token")))
-      expect pool.transfer(pool.add_depot("Leeds", 40), pool.add_carrier("Swift"), 5).status()
-        == 201
-      expect paths.map(path => admin().get(path).body) == before
-    }
-  })
-}
-
-test "an account is listed even if its name would now be refused" {
-  with_server(() => {
-    behind_its_back("insert into account (name, role) values (' ', 'staff')")
-    expect admin().get("/accounts").json_at("items.1") == `{"id":2,"name":" ","role":"staff"}`
   })
 }
 
@@ -1537,137 +1447,6 @@ test "a party that's retired or brought back several times at once raises the re
       simulate(only: [], () => tasks.map_index(3, _ => pool.set_retired(dart, retired).status()))
     expect statuses == [200, 200, 200] and pool.revision() == revision + 1
     expect pool.parties()[0].retired == retired
-  })
-}
-
-fn works(client: TestClient) -> Bool { client.get("/pools").status() == 200 }
-
-// The admin replaces the account's token while the body of its `write` is still arriving. Returns
-// the write's reply, and a client with the new token.
-fn replace_during(
-  id: Int,
-  old_one: TestClient,
-  write: fn(TestClient) -> Reply,
-) -> (Reply, TestClient) {
-  tasks.all(
-    () => write(old_one.with_slow_body(500ms)),
-    () => {
-      wait(100ms)
-      new_token(id)
-    },
-  )
-}
-
-test "a token that's replaced during its request gets no token, and adds no account" {
-  with_server(() => {
-    (ann, sam, _) = (add_manager("Ann"), add_account("Sam", :staff), add_account("Tess", :staff))
-    (path, body) = each(
-      ("/accounts/3/token", `{}`),
-      ("/accounts/2/token", `{}`),
-      ("/accounts", `{"name":"Mole","role":"staff"}`),
-    )
-
-    (reply, new_sam) = replace_during(3, sam, slow => slow.post(path, body))
-    expect reply.status() == 401 and reply.body == sam.get("/pools").body
-    expect works(new_sam) and works(ann) and admin().get("/accounts").int_at("items.size") == 4
-  })
-}
-
-test "a transfer whose token is replaced during it isn't saved, and doesn't use up its key" {
-  with_server(() => {
-    var pool = add_fresh_pool(add_manager("Ann"))
-    (reply, new_ann) = replace_during(2, pool.manager, slow => {
-      pool.called_by(slow).with_key("k").transfer(1, 3, 10)
-    })
-
-    pool.manager = new_ann
-    expect reply.status() == 401 and pool.transfers() == [] and pool.revision() == 3
-    expect pool.with_key("k").transfer(1, 3, 10).status() == 201 and pool.revision() == 4
-  })
-}
-
-// A request to each route that writes. Each would be saved, after `set_up_for_every_write`.
-const every_write: List<(Text, Text, Text)> = [
-  ("POST", "/accounts", `{"name":"Mole","role":"staff"}`),
-  ("POST", "/accounts/2/token", `{}`),
-  ("POST", "/pools", `{"name":"South"}`),
-  ("POST", "/pools/1/parties", `{"name":"Swift","kind":"carrier"}`),
-  ("PUT", "/pools/1/parties/1/stock", `{"stock":5}`),
-  ("PUT", "/pools/1/parties/2/retired", `{"retired":true}`),
-  ("POST", "/pools/1/transfers", `{"from_id":1,"to_id":3,"pallets":10}`),
-  ("POST", "/pools/2/runs", `{}`),
-  ("POST", "/pools/1/runs/1/movements/1/confirm", `{}`),
-  ("POST", "/pools/1/runs/1/close", `{}`),
-]
-
-// Returns Sam, who is staff and has account 3. Dart owes in both his pools, and the first has a
-// run.
-fn set_up_for_every_write() -> TestClient {
-  (_, sam) = (add_manager("Ann"), add_account("Sam", :staff))
-  (first, second) = (add_fresh_pool(sam), add_fresh_pool(sam))
-  _ = (first.transfer(1, 3, 20), second.transfer(4, 6, 20), first.open_run())
-  sam
-}
-
-// All that's saved, apart from Sam's own token.
-fn saved_rows() -> List<List<Text?>> {
-  test_db.rows("""
-    select account::text from account where id <> 3
-    union all select pool::text from pool
-    union all select party::text from party
-    union all select transfer::text from transfer
-    union all select run::text from run
-    union all select movement::text from movement
-    order by 1
-    """)
-}
-
-test "no kind of write is saved if its token is replaced before its body has arrived" {
-  with_server(() => {
-    var sam = set_up_for_every_write()
-    before = saved_rows()
-    for (method, path, body) in every_write {
-      (reply, new_sam) = replace_during(3, sam, slow => slow.call(method, path, body))
-      expect reply.status() == 401 and saved_rows() == before
-      sam = new_sam
-    }
-  })
-}
-
-test "any write that races its token's replacement is saved before that's answered, or gets 401" {
-  set_time_limit(5m)
-  with_server(() => {
-    sam = set_up_for_every_write()
-    (method, path, body) = every_write[each(0..every_write.size)]
-    before = saved_rows()
-    (reply, when_answered) = simulate(only: [], () => {
-      tasks.all(
-        () => sam.call(method, path, body),
-        () => {
-          _ = new_token(3)
-          saved_rows()
-        },
-      )
-    })
-
-    expect saved_rows() == when_answered
-    expect if when_answered == before { reply.status() == 401 } else { reply.status() is 200 | 201 }
-  })
-}
-
-test "of two staff who replace each other's tokens at once, just one does" {
-  set_time_limit(5m)
-  with_server(() => {
-    staff = [add_account("Sam", :staff), add_account("Tess", :staff)]
-    replies = simulate(only: [], () => {
-      tasks.map_index(2, i => staff[i].with_slow_body(500ms).post("/accounts/{3 - i}/token", `{}`))
-    })
-
-    expect replies.map(reply => reply.status()).sorted() == [201, 401]
-    for i, reply in replies {
-      expect works(staff[i]) == (reply.status() == 201)
-      if reply.status() == 201 { expect works(with_token("loser", reply.text_at("token"))) }
-    }
   })
 }
 
