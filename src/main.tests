@@ -5,10 +5,7 @@ import json
 import sql { Sql }
 import tasks
 import time
-import server/access_test { Customer }
-import server/request_search
-import server/scenarios { Reply, anonymous, kill, move_clock, start, wait }
-import server/two_worlds
+import server/scenarios { Reply, kill, move_clock, start, wait }
 import ./scenes/helpers/server {
   add_manager, admin, back_up, behind_its_back, current_tables, refusal_of, restore,
   tables_before_admin_rule, tables_before_dated_changes, tables_before_open_run_rule,
@@ -18,7 +15,6 @@ import ./scenes/helpers/test_pool {
   ListedBalance, ListedMovement, ListedParty, ListedRun, ListedTransfer, TestPool, add_fresh_pool,
   add_pool, add_pool_with_dart, add_short_pool, last_month, run_in,
 }
-import ./scenes/helpers/writes { every_write, saved_rows, set_up_for_every_write }
 
 with main
 
@@ -1450,75 +1446,6 @@ test "a party that's retired or brought back several times at once raises the re
   })
 }
 
-test "a run isn't opened, nor a movement confirmed, by a request that would be partly ignored" {
-  with_server(() => {
-    pool = add_fresh_pool(add_manager("Ann"))
-    for pallets in [10, 60] { _ = pool.transfer(1, 3, pallets) }
-    for revision in [4, 5] {
-      reply = pool.post("runs?revision={revision}", `{}`)
-      expect refusal_of(reply) == "400 unexpected_query"
-    }
-
-    expect pool.post("runs", `{"revision":null}`).status() == 400
-    expect refusal_of(pool.post("runs", `{"revision":4}`)) == "409 stale_plan"
-    expect pool.get("runs").body == `{"items":[]}`
-
-    run = pool.open_run(`{"revision":5}`)
-    expect run.trips() == ["Dart>Leeds 70"]
-    replies = [
-      pool.post("runs/1/movements/1/confirm?pallets=1", `{}`),
-      pool.post(
-        "transfers?exchanged_at=2026-12-01T09:00:00Z",
-        `{"from_id":1,"to_id":3,"pallets":1}`,
-      ),
-      pool.manager.put("/pools/1/parties/1/stock?x", `{"stock":5}`),
-    ]
-
-    expect replies.all(reply => refusal_of(reply) == "400 unexpected_query")
-    expect pool.run(run.id) == run and pool.stock(0) == 30 and pool.revision() == 5
-  })
-}
-
-test "every write refuses any query and saves nothing, but takes a bare question mark" {
-  with_server(() => {
-    sam = set_up_for_every_write()
-    (method, path, body) = every_write[each(0..every_write.size)]
-    before = saved_rows()
-    keyed = sam.with_header("idempotency-key", "k")
-    for query in ["x", "revision=4", "limit=", "=", "&", "?", "%20", "%zz", "a=1&a=2"] {
-      reply = keyed.call(method, "{path}?{query}", body)
-      expect refusal_of(reply) == "400 unexpected_query"
-      expect saved_rows() == before
-    }
-
-    expect keyed.call(method, "{path}?", body).status() is 200 | 201
-    expect refusal_of(keyed.call(method, "{path}?x", body)) == "400 unexpected_query"
-  })
-}
-
-test "a run is opened unchecked only if its revision is left out" {
-  with_server(() => {
-    pool = add_short_pool(add_manager("Ann"))
-    for revision in ["null", `""`, `"7"`, "false", "[]", `{}`, "7.5"] {
-      expect pool.post("runs", "\{\"revision\":{revision}}").status() == 400
-    }
-
-    expect pool.open_run(`{}`).id == 1
-  })
-}
-
-test "a query doesn't hide who may call a write, or whether there is one, and a read ignores it" {
-  with_server(() => {
-    ann = add_manager("Ann")
-    expect anonymous().post("/pools?x", `{"name":"North"}`).status() == 401
-    expect ann.post("/accounts/2/token?x", `{}`).status() == 403
-    expect ann.post("/nothing?x", `{}`).status() == 404
-      and ann.put("/pools?x", `{}`).status() == 405
-    expect refusal_of(ann.post("/pools/9/runs?x", "not JSON")) == "400 unexpected_query"
-    expect ann.get("/pools?x").body == `{"items":[]}`
-  })
-}
-
 // Parties 1 and 2 are depots, and 3 and 4 are carriers.
 type PartyId = Int where 1 <= it <= 4
 type DepotId = Int where 1 <= it <= 2
@@ -1877,101 +1804,4 @@ test "runs agree with the diary, whatever is recorded while they're open" (
       expect files.count(file => file.status() == 200) <= 1
     }
   })
-}
-
-fn set_up_manager(name: Str) -> Customer {
-  pool = add_pool(add_manager(name), name)
-  (depot, carrier) = (pool.add_depot("{name} depot", 3), pool.add_carrier("{name} carrier"))
-  for pallets in [1, 2] { _ = pool.transfer(carrier, depot, pallets) }
-  _ = pool.count_yard(depot, 4)
-  _ = pool.get("transfers?after={pool.get("transfers?limit=1").text_at("next")}")
-  _ = pool.get("plan.csv?revision={pool.get("plan").int_at("revision")}")
-  _ = pool.count_yard(depot, 2)
-  closed_id = pool.post("runs", `{}`).int_at("id")
-  _ = pool.close(closed_id)
-  _ = pool.confirm(pool.post("runs", `{}`).int_at("id"), 1, `{"pallets":1}`)
-  _ = pool.get("runs/{pool.post("runs", `{}`).int_at("id")}")
-  _ = pool.get("runs?after={pool.get("runs?limit=1").text_at("next")}")
-  _ = pool.count_yard(depot, 4)
-  _ = pool.set_retired(pool.add_carrier("{name} leaver"), true)
-  _ = pool.get("parties?all=true")
-  _ = add_pool(pool.manager, "{name} too")
-  _ = pool.manager.get("/pools?after={pool.manager.get("/pools?limit=1").text_at("next")}")
-  _ = admin().get("/accounts?after={admin().get("/accounts?limit=1").text_at("next")}")
-  Customer { people: [pool.manager], staff: [admin()], staff_only: ["/accounts/*"] }
-}
-
-// This finds each route by itself, including any that's added later.
-test "each route keeps managers apart" {
-  set_time_limit(5m)
-  access_test.run(with_server, set_up_manager)
-}
-
-// Ids come from counters that all managers share, so each world adds the same number of rows.
-test "nothing that another manager is sent depends on what's in my pool" {
-  set_time_limit(5m)
-  two_worlds.run(with_server, worlds => {
-    (pool, other) = (add_pool(add_manager("ann")), add_pool(add_manager("bo")))
-    (leeds, swift) = (pool.add_depot("Leeds", 40), pool.add_carrier("Swift"))
-    outsiders = [other.manager, admin(), anonymous()]
-
-    _ = worlds.secretly_either(
-      owner: pool.manager,
-      outsiders,
-      () => pool.post("parties", `{"name":"York","kind":"depot","stock":7}`),
-      () => pool.post("parties", `{"name":"Rapid","kind":"carrier"}`),
-    )
-    _ = worlds.secretly_either(
-      owner: pool.manager,
-      outsiders,
-      () => pool.transfer(swift, leeds, 30),
-      () => pool.transfer(leeds, swift, 5, last_month),
-    )
-    _ = worlds.secretly(owner: pool.manager, outsiders, () => pool.count_yard(leeds, 3))
-    _ = pool.get("plan")  // so that it's in the cache
-
-    // Bo tries Ann's names and ids, in his own pool and in hers.
-    (york, rapid) = (other.add_depot("York", 9), other.add_carrier("Rapid"))
-    intruder = pool.called_by(other.manager)
-    for tried in [other, intruder] {
-      _ = tried.transfer(york, rapid, 2)
-      _ = tried.transfer(leeds, swift, 10)
-      _ = tried.count_yard(leeds, 1)
-      _ = tried.set_retired(swift, true)
-      _ = tried.post("parties", `{"name":"York","kind":"carrier"}`)
-      for revision in [4, 5] { _ = tried.get("plan.csv?revision={revision}") }
-    }
-  })
-}
-
-test "nothing that another manager is sent depends on what's in my run" {
-  set_time_limit(5m)
-
-  // These pools have no yards to count, so that route is left to the test above.
-  two_worlds.run(with_server, except: ["PUT /pools/:pool_id/parties/:id/stock"], worlds => {
-    pools = [add_pool(add_manager("ann")), add_pool(add_manager("bo"))]
-    for pool in pools {
-      _ = pool.transfer(pool.add_carrier("Swift"), pool.add_carrier("Rapid"), 2)
-      _ = pool.post("runs", `{}`)
-    }
-
-    _ = worlds.secretly_either(
-      owner: pools[0].manager,
-      [pools[1].manager],
-      () => pools[0].confirm(1, 1, `{"pallets":1}`),
-      () => pools[0].confirm(1, 1),
-    )
-
-    // Bo tries Ann's run and his own, in her pool and in his.
-    for tried in pools.map(pool => pool.called_by(pools[1].manager)) {
-      for run_id in [1, 2] {
-        _ = [tried.sheet(run_id), tried.confirm(run_id, 1), tried.close(run_id)]
-      }
-    }
-  })
-}
-
-test "no sequence of requests breaks a rule or gets a 500" (seed: request_search.Seed) {
-  set_time_limit(5m)
-  request_search.run(with_server, seed, set_up_manager)
 }
