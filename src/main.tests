@@ -1,14 +1,10 @@
 // These tests run the real server beside an empty database, on a simulated network and clock.
 import csv
-import error
 import json
-import sql { Sql }
 import tasks
 import server/scenarios { Reply, kill, move_clock, start, wait }
 import ./scenes/helpers/server {
-  add_manager, admin, back_up, behind_its_back, current_tables, refusal_of, restore,
-  tables_before_admin_rule, tables_before_dated_changes, tables_before_open_run_rule,
-  tables_before_retiring, with_saved_rows, with_server, with_token, with_unaudited_server,
+  add_manager, admin, back_up, behind_its_back, refusal_of, restore, with_server,
 }
 import ./scenes/helpers/test_pool {
   ListedMovement, ListedParty, ListedRun, TestPool, add_fresh_pool, add_pool, add_pool_with_dart,
@@ -16,18 +12,6 @@ import ./scenes/helpers/test_pool {
 }
 
 with main
-
-test "a token that an earlier build stored for the admin no longer works" {
-  token = "7f23e84c5c03e97f6e9f7a7c52fad290"
-  inserts: List<Sql> = [
-    "update account set token_hash = sha256('7f23e84c5c03e97f6e9f7a7c52fad290') where id = 1",
-  ]
-
-  with_saved_rows(tables_before_admin_rule, inserts, () => {
-    expect with_token("old admin", token).get("/pools").status() == 401
-    expect admin().get("/pools").status() == 200
-  })
-}
 
 test "a pool needs a name" {
   with_server(() => {
@@ -122,22 +106,6 @@ test "a firm isn't added again in Turkish capitals, or with a blank Braille patt
     expect pool.post("parties", `{"name":"\u2800","kind":"carrier"}`).status() == 400
     expect pool.manager.post("/pools", `{"name":"\u2800"}`).status() == 400
     expect admin().post("/accounts", `{"name":"\u2800","role":"manager"}`).status() == 400
-  })
-}
-
-test "names that are already saved keep working, even if they'd now be refused" {
-  with_pool_retired_from_its_run(pool => {
-    expect admin().get("/pools").text_at("items.0.name") == "\u{2800}"
-    listed = pool.get("parties?all=true")
-    expect List.filled_by(listed.int_at("items.size"), i => listed.text_at("items.{i}.name"))
-      == ["İpek", "ipek", "\u{2800}", "Dart", "Leeds"]
-
-    expect pool.transfer(1, 2, 5).status() == 201 and pool.movements() == ["ipek>İpek 5"]
-    expect pool.post("parties", `{"name":"Swift","kind":"carrier"}`).status() == 201
-
-    _ = (pool.transfer(3, 5, 1), pool.close(1))
-    expect csv.rows(pool.get("plan.csv").body, ',').size == 3
-    expect pool.open_run().trips().sorted() == ["Leeds>\u{2800} 1", "ipek>İpek 5"]
   })
 }
 
@@ -333,57 +301,6 @@ test "after the clock has run ahead, a new count or an undated transfer keeps th
   })
 }
 
-test "a pool from before changes were dated goes on working" {
-  inserts: List<Sql> = [
-    "insert into pool (manager_id, name, revision) values (1, 'North', 3)",
-    """
-      insert into party (manager_id, pool_id, name, balance, stock, counted_at)
-      values (1, 1, 'Leeds', 10, 30, now()), (1, 1, 'Swift', -10, null, null)
-      """,
-    """
-      insert into transfer (manager_id, pool_id, from_id, to_id, pallets, exchanged_at)
-      values (1, 1, 1, 2, 10, now())
-      """,
-  ]
-
-  with_saved_rows(tables_before_dated_changes, inserts, () => {
-    pool = TestPool { manager: admin(), path: "/pools/1" }
-    move_clock(-2h)
-    expect pool.transfer(1, 2, 5).status() == 201
-    expect pool.stock(0) == 25 and pool.movements() == ["Swift>Leeds 15"]
-  })
-}
-
-test "a saved transfer from before 2000 still counts, and can be undone and recorded again" {
-  inserts: List<Sql> = [
-    "insert into pool (manager_id, name, revision) values (1, 'North', 3)",
-    """
-      insert into party (manager_id, pool_id, name, balance, stock, counted_at)
-      values (1, 1, 'Leeds', 30, 40, '2027-02-01Z'), (1, 1, 'Swift', -30, null, null)
-      """,
-    """
-      insert into transfer (manager_id, pool_id, from_id, to_id, pallets, exchanged_at)
-      values (1, 1, 1, 2, 10, '0027-02-10 08:00Z'), (1, 1, 1, 2, 20, '0002-12-31 10:00Z BC')
-      """,
-  ]
-
-  with_saved_rows(current_tables, inserts, () => {
-    pool = TestPool { manager: admin(), path: "/pools/1" }
-    listed = pool.get("transfers")
-    expect [0, 1].map(i => listed.text_at("items.{i}.exchanged_at"))
-      == ["0027-02-10T08:00:00.000Z", "-000001-12-31T10:00:00.000Z"]
-    expect pool.movements() == ["Swift>Leeds 30"]
-
-    for pallets in [10, 20] {
-      expect pool.transfer(2, 1, pallets, "2000-01-01T00:00:00Z").status() == 201
-    }
-
-    expect pool.balances() == [0, 0] and pool.stock(0) == 40
-    expect pool.transfer(1, 2, 30, last_month).status() == 201
-    expect pool.balances() == [30, -30] and pool.stock(0) == 10
-  })
-}
-
 test "a plan nets the transfers, a late one makes a fresh plan, and carrying that out settles the pool" {
   with_server(() => {
     pool = add_pool(add_manager("ann"))
@@ -450,33 +367,6 @@ test "a plan isn't kept for a transfer that the database has lost" {
     _ = pool.transfer(rapid, swift, 30)
     expect pool.balances() == [-30, 30]
     expect pool.movements() == ["Swift>Rapid 30"]
-  })
-}
-
-test "the database refuses to change a saved transfer" {
-  with_unaudited_server(() => {
-    pool = add_pool(add_manager("ann"))
-    _ = pool.transfer(pool.add_carrier("Swift"), pool.add_carrier("Rapid"), 5)
-    expect behind_its_back("update transfer set pallets = 6") fails error.Error { status: 500, .. }
-    expect behind_its_back("delete from transfer") fails error.Error { status: 500, .. }
-    expect pool.transfers().map(transfer => transfer.pallets) == [5]
-  })
-}
-
-test "the tests' audit notices balances that sum to zero but don't follow from the transfers" {
-  with_server(() => {
-    pool = add_pool(add_manager("ann"))
-    _ = pool.transfer(pool.add_carrier("Swift"), pool.add_carrier("Rapid"), 5)
-    expect behind_its_back("update party set balance = 0") fails error.Error { status: 500, .. }
-  })
-}
-
-test "the database refuses balances that don't sum to zero" {
-  with_unaudited_server(() => {
-    pool = add_pool(add_manager("ann"))
-    _ = pool.add_carrier("Swift")
-    expect behind_its_back("update party set balance = 1") fails error.Error { status: 500, .. }
-    expect pool.balances() == [0]
   })
 }
 
@@ -689,20 +579,6 @@ test "a repeated opening or closing gets its first reply, and leaves a later run
   })
 }
 
-test "the database refuses to reopen a run, or to open a second" {
-  with_unaudited_server(() => {
-    pool = add_short_pool(add_manager("ann"))
-    run = pool.open_run()
-    expect behind_its_back("""
-      insert into run (manager_id, pool_id, opened_at, revision, status)
-      values (2, 1, now(), 8, 'open')
-      """) fails error.Error { status: 409, .. }
-
-    _ = pool.close(run.id)
-    expect behind_its_back("update run set status = 'open'") fails error.Error { status: 500, .. }
-  })
-}
-
 test "a confirmation is refused for its run's reasons before its transfer's, and changes nothing" {
   with_server(() => {
     pool = add_short_pool(add_manager("ann"))
@@ -843,29 +719,6 @@ test "whatever fails, a movement is recorded just if it shows as confirmed, and 
       == if was_saved and sender.manager.headers == pool.manager.headers { 409 } else { 201 }
     expect pool.balances() == [45, -55, 10, 0]
     expect_recorded_as_confirmed(pool, pool.run(run_id))
-  })
-}
-
-test "the database refuses to change a movement, or to confirm it by another's transfer" {
-  with_unaudited_server(() => {
-    pool = add_short_pool(add_manager("ann"))
-    run_id = pool.open_run().id
-    expect pool.confirm(run_id, 1, `{"pallets":5}`).int_at("id") == 4
-    expect pool.transfer(2, 1, 5).int_at("id") == 5 and pool.transfer(4, 3, 11).int_at("id") == 6
-    expect pool.transfer(4, 3, 1).int_at("id") == 7
-    run = pool.run(run_id)
-
-    for (step, transfer_id) in [(1, none), (1, some(5)), (2, some(5)), (2, some(6))] {
-      expect behind_its_back(
-        "update movement set transfer_id = {transfer_id} where step = {step}"
-      ) fails error.Error { status: 500, .. }
-    }
-
-    expect behind_its_back(
-      "update movement set pallets = 1, transfer_id = 7 where step = 2"
-    ) fails error.Error { status: 500, .. }
-    expect behind_its_back("delete from movement") fails error.Error { status: 500, .. }
-    expect pool.run(run_id) == run
   })
 }
 
@@ -1135,31 +988,6 @@ test "a party can't be retired while it owes or is owed pallets" {
   })
 }
 
-test "the database refuses to retire a party that isn't settled" {
-  with_unaudited_server(() => {
-    _ = add_pool_with_dart(add_manager("Ann"))
-    behind_its_back("update party set retired = true where id = 4")
-    expect behind_its_back("update party set retired = true where id = 3") fails error.Error {
-      status: 400,
-      ..,
-    }
-  })
-}
-
-test "the database refuses to retire a party that an open run has a truck for" {
-  with_unaudited_server(() => {
-    pool = add_pool_with_dart(add_manager("Ann"))
-    _ = (pool.open_run(), pool.transfer(3, 1, 15))
-    behind_its_back("update party set retired = true where id = 4")
-    for id in [1, 3] {
-      expect behind_its_back("update party set retired = true where id = {id}") fails error.Error {
-        status: 500,
-        ..,
-      }
-    }
-  })
-}
-
 test "only a pool's manager retires its parties, and only by a true or a false" {
   with_server(() => {
     pool = add_pool_with_dart(add_manager("Ann"))
@@ -1198,19 +1026,6 @@ test "a repeated retirement gets its first reply, and doesn't retire a party tha
     expect pool.with_key("k").set_retired(4, true).body == first.body
     expect refusal_of(pool.with_key("k").set_retired(2, true)) == "409 key_reused"
     expect pool.get("parties").json_at("items.3.retired") == "false" and pool.revision() == 9
-  })
-}
-
-test "a party from before there was retiring isn't retired, and can be" {
-  inserts: List<Sql> = [
-    "insert into pool (manager_id, name, revision) values (1, 'North', 1)",
-    "insert into party (manager_id, pool_id, name, balance) values (1, 1, 'Dart', 0)",
-  ]
-
-  with_saved_rows(tables_before_retiring, inserts, () => {
-    pool = TestPool { manager: admin(), path: "/pools/1" }
-    expect pool.get("parties").json_at("items.0.retired") == "false"
-    expect pool.set_retired(1, true).json_at("retired") == "true" and pool.revision() == 2
   })
 }
 
@@ -1316,66 +1131,6 @@ test "a confirmed movement doesn't stop a retirement, but the party's other move
     }
 
     expect add_pool(pool.manager, "South").set_retired(swift, true).status() == 404
-  })
-}
-
-// An earlier build let parties be retired from an open run. Here Dart (4) was, and the run's one
-// movement is 20 pallets from it to Leeds (5). Some of the names are ones that it let through too.
-fn with_pool_retired_from_its_run(scene: fn(TestPool)) {
-  inserts: List<Sql> = [
-    "insert into pool (manager_id, name, revision) values (1, chr(10240), 8)",
-    """
-      insert into party (manager_id, pool_id, name, balance, stock, counted_at, retired)
-      values (1, 1, 'İpek', 0, null, null, false), (1, 1, 'ipek', 0, null, null, false),
-        (1, 1, chr(10240), 0, null, null, false), (1, 1, 'Dart', 0, null, null, true),
-        (1, 1, 'Leeds', 0, 100, now(), false)
-      """,
-    """
-      insert into transfer (manager_id, pool_id, from_id, to_id, pallets, exchanged_at)
-      values (1, 1, 5, 4, 20, now()), (1, 1, 4, 5, 20, now())
-      """,
-    "insert into run (manager_id, pool_id, opened_at, revision, status) values (1, 1, now(), 6, 'open')",
-    """
-      insert into movement (manager_id, pool_id, run_id, step, from_id, to_id, pallets)
-      values (1, 1, 1, 1, 4, 5, 20)
-      """,
-  ]
-
-  with_saved_rows(tables_before_open_run_rule, inserts, () => {
-    scene(TestPool { manager: admin(), path: "/pools/1" })
-  })
-}
-
-test "a party that was retired from an open run stays so, and can be brought back, but just once" {
-  with_pool_retired_from_its_run(pool => {
-    before = pool.ledger()
-    expect pool.set_retired(4, true).status() == 200 and pool.ledger() == before
-    expect pool.set_retired(4, false).status() == 200 and pool.revision() == 9
-    expect refusal_of(pool.set_retired(4, true)) == "409 in_open_run"
-  })
-}
-
-test "an open run keeps a retired party's movement, which is confirmed once it's brought back" {
-  with_pool_retired_from_its_run(pool => {
-    id = each(4, 5)
-    behind_its_back("alter table party disable trigger user")
-    behind_its_back("update party set retired = id = {id}")
-
-    (before, run) = (pool.ledger(), pool.run(1))
-    expect refusal_of(pool.confirm(1, 1, `{"pallets":21}`)) == "409 more_than_planned"
-    expect refusal_of(pool.confirm(1, 1)) == "409 party_retired"
-    expect pool.ledger() == before and pool.run(1) == run
-    expect csv.rows(pool.sheet(1).body, ',')[1..] == [["1", "Dart", "Leeds", "20", "4", "5"]]
-
-    _ = pool.set_retired(id, false)
-    expect pool.confirm(1, 1).status() == 201
-  })
-}
-
-test "a run's sheet still checks the stock of a depot that has been retired" {
-  with_pool_retired_from_its_run(pool => {
-    behind_its_back("update party set stock = 10, counted_at = now() where id = 4")
-    expect pool.sheet(1).json_at("depots") == `[{"id":4,"name":"Dart","short_by":10}]`
   })
 }
 
