@@ -1,9 +1,10 @@
-// These tests run the real server beside an empty database, on a simulated network and clock.
+// Retiring a party, and bringing it back.
 import json
 import tasks
 import server/scenarios { Reply, kill, start }
-import ./scenes/helpers/server { add_manager, refusal_of, with_server }
-import ./scenes/helpers/test_pool { ListedParty, add_fresh_pool, add_pool, add_pool_with_dart }
+import ./helpers/server { add_manager, refusal_of, with_server }
+import ./helpers/test_pool { ListedParty, add_fresh_pool, add_pool, add_pool_with_dart }
+import /src/main
 
 with main
 
@@ -199,6 +200,8 @@ test "a confirmed movement doesn't stop a retirement, but the party's other move
     expect add_pool(pool.manager, "South").set_retired(swift, true).status() == 404
   })
 }
+
+// ## Races
 
 test "of a retirement and a transfer that race just one is saved, and a count only comes before it" {
   set_time_limit(5m)
