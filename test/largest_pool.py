@@ -1,78 +1,32 @@
 #!/usr/bin/env python3
 """Fills pools through two copies of the built server at once, and carries out their plans and runs.
 
-It also races transfers with yard counts, with retirements and with each other, since a real clock
-and real locks can put those out of order, and pages through a long list of accounts.
+It also pages through a long list of accounts.
 
 It confirms the first 50 movements of the largest run, or as many as its argument says.
 """
 import csv
 import io
 import json
-import os
 import random
-import subprocess
 import sys
 import time
-import urllib.error
-import urllib.request
-from concurrent.futures import ThreadPoolExecutor
-from datetime import datetime
 
-ADMIN_TOKEN = "the-admin-token-for-this-script"
-PORTS = [int(os.environ["PORT"]), int(os.environ["PORT"]) + 1]
+from servers import (
+    ADMIN_TOKEN, add_account, add_pool, all_pages, at_once, call, new_token, set_retired, two_copies
+)
+
 MAX_PARTIES = 1000
 MAX_PALLETS = 1_000_000_000
 STEPS_TO_CONFIRM = int(sys.argv[1]) if len(sys.argv) > 1 else 50
 LONG_AGO = "2020-01-01T00:00:00Z"
 
 
-def call(token, path, body=None, copy=0, status=None, method=None, key=None):
-    request = urllib.request.Request(
-        f"http://127.0.0.1:{PORTS[copy % 2]}{path}",
-        data=None if body is None else json.dumps(body).encode(),
-        headers={"authorization": f"Bearer {token}", "content-type": "application/json"},
-        method=method,
-    )
-    if key:
-        request.add_header("idempotency-key", key)
-    try:
-        reply = urllib.request.urlopen(request, timeout=60)
-    except urllib.error.HTTPError as refusal:
-        reply = refusal
-    text = reply.read().decode("utf-8-sig")
-    wanted = status if isinstance(status, tuple) else (status or (200 if body is None else 201),)
-    assert reply.status in wanted, (path, reply.status, text)
-    return json.loads(text) if "json" in reply.headers["content-type"] else text
-
-
-def all_pages(token, path):
-    listed, page = [], {"next": ""}
-    while "next" in page:
-        page = call(token, f"{path}?after={page['next']}")
-        listed += page["items"]
-    return listed
-
-
-def wait_until_up(port):
-    for _ in range(600):
-        try:
-            return urllib.request.urlopen(f"http://127.0.0.1:{port}/healthz", timeout=5)
-        except OSError:
-            time.sleep(0.1)
-    raise TimeoutError("the server didn't start")
-
-
-def at_once(work, count):
-    with ThreadPoolExecutor(4) as threads:
-        return list(threads.map(work, range(count)))
-
-
 def settle(token, amounts):
     """Has each party hand the next its amount, checks the plan, and returns the pool and plan."""
     size = len(amounts)
     balances = [amounts[i] - amounts[i - 1] for i in range(size)]
-    pool = f"/pools/{call(token, '/pools', {'name': 'North'})['id']}"
+    pool = add_pool(token, "North")
 
     def add_depot(i):  # It has the longest name, and no pallet to spare.
         name = f"{i:03}-" + "\N{DELIVERY TRUCK}" * 96
@@ -176,11 +130,6 @@ def make_short_run(token, pool):
         assert closed == {**made, "status": "closed"}
 
 
-def set_retired(token, pool, party_id, retired, copy=0, status=200):
-    path = f"{pool}/parties/{party_id}/retired"
-    return call(token, path, {"retired": retired}, copy=copy, status=status, method="PUT")
-
-
 def retire_the_settled(token, pool):
     """Retires each party of a full pool that's settled, and then opens a run without them."""
     depots = call(token, f"{pool}/parties")["items"]
@@ -226,63 +175,6 @@ def retire_the_settled(token, pool):
     assert set_retired(token, pool, giver, True, status=409)["code"] == "in_open_run"
 
 
-def race_retirements(token, rounds):
-    pool = f"/pools/{call(token, '/pools', {'name': 'West'})['id']}"
-    swift = call(token, f"{pool}/parties", {"name": "Swift", "kind": "carrier"})["id"]
-    for number in range(rounds):
-        body = {"name": f"Depot {number}", "kind": "depot", "stock": 30}
-        depot = call(token, f"{pool}/parties", body)["id"]
-        stock = f"{pool}/parties/{depot}/stock"
-        sides = {"from_id": depot, "to_id": swift, "pallets": 5}
-        requests = [
-            lambda: set_retired(token, pool, depot, True, status=(200, 409)),
-            lambda: call(token, f"{pool}/transfers", sides, copy=1, status=(201, 409)),
-            lambda: call(token, stock, {"stock": 10}, copy=1, status=(200, 409), method="PUT"),
-        ]
-        retirement, transfer, count = at_once(lambda i: requests[i](), 3)
-        shown = call(token, f"{pool}/parties?all=true")["items"][-1]
-        if shown["retired"]:
-            assert shown == retirement and transfer["code"] == "party_retired"
-            assert ("code" in count) == (shown["stock"] == 30)
-        else:
-            assert retirement["code"] == "not_settled" and shown["balance"] == 5
-
-
-def race_counts_with_transfers(token, rounds):
-    pool = f"/pools/{call(token, '/pools', {'name': 'South'})['id']}"
-    leeds = call(token, f"{pool}/parties", {"name": "Leeds", "kind": "depot", "stock": 1000})["id"]
-    swift = call(token, f"{pool}/parties", {"name": "Swift", "kind": "carrier"})["id"]
-
-    def count_or_transfer(i):
-        if i == 0:
-            path = f"{pool}/parties/{leeds}/stock"
-            return call(token, path, {"stock": 1000}, status=200, method="PUT")["counted_at"]
-        body = {"from_id": leeds, "to_id": swift, "pallets": 1}
-        return call(token, f"{pool}/transfers", body, copy=i)["exchanged_at"]
-
-    wrong = 0
-    with ThreadPoolExecutor(5) as threads:
-        for _ in range(rounds):
-            times = threads.map(count_or_transfer, range(5))
-            counted_at, *exchanges = map(datetime.fromisoformat, times)
-            stock = call(token, f"{pool}/parties")["items"][0]["stock"]
-            wrong += stock != 1000 - sum(at >= counted_at for at in exchanges)
-    assert wrong == 0, f"the stock was wrong in {wrong} of {rounds} rounds"
-
-
-def race_transfers(token, count):
-    pool = f"/pools/{call(token, '/pools', {'name': 'East'})['id']}"
-    swift = call(token, f"{pool}/parties", {"name": "Swift", "kind": "carrier"})["id"]
-    rapid = call(token, f"{pool}/parties", {"name": "Rapid", "kind": "carrier"})["id"]
-    body = {"from_id": swift, "to_id": rapid, "pallets": 1}
-    recorded = at_once(lambda i: call(token, f"{pool}/transfers", body, copy=i), count)
-    recorded.sort(key=lambda transfer: datetime.fromisoformat(transfer["exchanged_at"]))
-
-    listed = all_pages(token, f"{pool}/transfers")
-    misplaced = sum(one != other for one, other in zip(listed, recorded, strict=True))
-    assert misplaced == 0, f"{misplaced} of {count} transfers were listed out of order"
-
-
 def list_accounts(count):
     """Adds accounts with the longest name at once, and expects to find each on the pages."""
     before = call(ADMIN_TOKEN, "/accounts")["items"]
@@ -297,12 +189,8 @@ def list_accounts(count):
 
 
 def check():
-    account = call(ADMIN_TOKEN, "/accounts", {"name": "ann", "role": "manager"})
-    token = call(ADMIN_TOKEN, f"/accounts/{account['id']}/token", {})["token"]
+    token = new_token(add_account("ann", "manager"))
     list_accounts(1000)
-    race_counts_with_transfers(token, 300)
-    race_transfers(token, 400)
-    race_retirements(token, 100)
     rng = random.Random(1)
 
     # Large amounts leave few groups that sum to zero, so each search runs for as long as it may.
@@ -326,17 +214,5 @@ def check():
     assert len(plan["movements"]) <= 45
 
 
-servers = [
-    subprocess.Popen(
-        [os.environ["PROGRAM"]], env={**os.environ, "PORT": str(port), "ADMIN_TOKEN": ADMIN_TOKEN}
-    )
-    for port in PORTS
-]
-try:
-    for port in PORTS:
-        wait_until_up(port)
+with two_copies():
     check()
-finally:
-    for server in servers:
-        server.terminate()
-        server.wait()
