@@ -8,8 +8,10 @@ import server/http { Created, Staff }
 import server/owned
 import server/row
 import server/verbs { Verbs }
-import ./access { Bearer, Role, StaffWriter, TokenIssuer }
+import ./access
+import ./callers { Bearer, Role }
 import ./names { Name }
+import ./writers { StaffWriter, TokenIssuer }
 
 pub fn add_routes(edit router: http.Router<Bearer>) {
   router.change("POST /accounts", add_account)
@@ -39,7 +41,7 @@ fn list_accounts(staff: Staff<Bearer>, paging: owned.Wanted<100>) -> Page<Accoun
 // The account's last token stops working. `must_change` fails with 404 if no row matches.
 fn replace_token(caller: TokenIssuer, edit tx: Tx) -> http.Response {
   id = caller.target_id
-  if id == access.admin_id {
+  if id == callers.admin_id {
     fail error.conflict(
       "to replace the admin's token, change ADMIN_TOKEN",
       code: "token_is_a_setting",

@@ -44,7 +44,7 @@
 // - A token works after it's been replaced. An account has room for one, and the database won't
 //   store one for the admin, whose token is a setting.
 // - A write is saved after its token's replacement was answered. A claim below says that each
-//   calls `access.hold_token`, which checks the token under a lock that a replacement waits for.
+//   calls `writers.hold_token`, which checks the token under a lock that a replacement waits for.
 // - A write is saved though its query was ignored. `WritesTakeNoQuery` refuses it, on any route.
 // - The list of accounts shows a token or a pool. It reads one table, into an `AccountView`, which
 //   has only an id, a name and a role.
@@ -57,10 +57,10 @@ import keys
 import settings
 import system
 import server/config
-import server/db { Db, Tx }
+import server/db { Db }
 import server/http
-import ./access { Bearer, Role }
 import ./accounts
+import ./callers { Bearer, Role }
 import ./database
 import ./ledger_store
 import ./parties
@@ -69,6 +69,7 @@ import ./pools
 import ./run_store
 import ./runs
 import ./transfers
+import ./writers
 
 // Only these functions write to the database, so each change to a ledger goes through its rules.
 claim never uses Db.write except [
@@ -82,7 +83,7 @@ claim never uses Db.write except [
 ]
 
 // Each write holds its caller's token, so that it can't be replaced before the write is saved.
-claim before Db.write inside db.change { access.hold_token returned _ }
+claim before Db.write inside db.change { writers.hold_token returned _ }
 
 fn add_routes(edit router: http.Router<Bearer>) {
   accounts.add_routes(edit router)
@@ -146,7 +147,7 @@ pub fn main() {
         host,
         port,
         http_config,
-        request => access.sign_in(request, admin_token),
+        request => callers.sign_in(request, admin_token),
         http.json_errors,
         add_routes,
         order: WritesTakeNoQuery {},

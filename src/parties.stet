@@ -8,11 +8,13 @@ import server/db { Tx }
 import server/http { Created, SignedIn }
 import server/row_ids { Id }
 import server/verbs { Verbs }
-import ./access { Bearer, Parties, Writer }
+import ./access { Parties }
+import ./callers { Bearer }
 import ./ledger { Kind, Party, Stock }
 import ./ledger_store
 import ./names { Name }
 import ./pools
+import ./writers { Writer }
 
 pub fn add_routes(edit router: http.Router<Bearer>) {
   router.change("POST /pools/:pool_id/parties", add_party)

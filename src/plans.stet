@@ -8,7 +8,8 @@ import server/db { Tx }
 import server/http { SignedIn }
 import server/sheets
 import server/verbs { Verbs }
-import ./access { Bearer }
+import ./access
+import ./callers { Bearer }
 import ./parties
 import ./plan_view { Outcome, PlanView, Shortfall }
 import ./pools

@@ -9,8 +9,10 @@ import server/owned
 import server/row
 import server/row_ids { Id }
 import server/verbs { Verbs }
-import ./access { Bearer, Pools, Writer }
+import ./access { Pools }
+import ./callers { Bearer }
 import ./names { Name }
+import ./writers { Writer }
 
 pub fn add_routes(edit router: http.Router<Bearer>) {
   router.change("POST /pools", add_pool)

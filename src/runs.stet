@@ -9,7 +9,8 @@ import server/http { Created, SignedIn }
 import server/owned
 import server/sheets
 import server/verbs { Verbs }
-import ./access { Bearer, Writer }
+import ./access
+import ./callers { Bearer }
 import ./ledger_store
 import ./parties
 import ./plan_view
@@ -19,6 +20,7 @@ import ./run_plan { Carried, TrackedMovement }
 import ./run_state { Delivery, Status }
 import ./run_store { RunKey }
 import ./transfers { TransferView }
+import ./writers { Writer }
 
 // A large run's JSON is more than `change` keeps for a repeat, so `change_then` keeps just its key.
 pub fn add_routes(edit router: http.Router<Bearer>) {

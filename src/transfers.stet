@@ -5,10 +5,12 @@ import server/db { Page, Tx }
 import server/http { Created, SignedIn }
 import server/owned
 import server/verbs { Verbs }
-import ./access { Bearer, Writer }
+import ./access
+import ./callers { Bearer }
 import ./ledger { NewTransfer, Transfer }
 import ./ledger_store
 import ./pools
+import ./writers { Writer }
 
 pub fn add_routes(edit router: http.Router<Bearer>) {
   router.change("POST /pools/:pool_id/transfers", record_transfer)

@@ -5,7 +5,7 @@ import server/db { Schema }
 import server/db_rules
 import server/scenarios { Reply, TestClient, as_user }
 import server/test_db
-import /src/access { Role }
+import /src/callers { Role }
 import /src/database
 import /src/main { admin_token }
 
