@@ -9,6 +9,7 @@ import server/http { SignedIn, Staff }
 import server/verbs
 import ./access
 import ./callers { Bearer }
+import ./locks
 
 // Any account, for a write to its own pools.
 pub check Writer { caller: SignedIn<Bearer> }
@@ -42,26 +43,21 @@ pub TokenIssuer is verbs.Caller<Bearer> {
   checks = ["current token"]
   fn admit(take by: Staff<Bearer>, given: InAccount, edit tx: Tx) -> TokenIssuer {
     // The lower id is locked first, or two who replace each other's tokens would deadlock.
-    if given.id <= by.id.account_id { lock_out_writes(edit tx, given.id) }
+    if given.id <= by.id.account_id { locks.lock_token(edit tx, given.id, :to_replace) }
     hold_token(edit tx, http.caller_of_staff(by))
-    if given.id > by.id.account_id { lock_out_writes(edit tx, given.id) }
+    if given.id > by.id.account_id { locks.lock_token(edit tx, given.id, :to_replace) }
     TokenIssuer { staff: by, target_id: given.id }
   }
 }
 
 // Fails with 401 if the token has been replaced. Otherwise it can't be until the transaction ends.
-//
-// An account's writes share its lock. That's an advisory one, since there a new write queues behind
-// a replacement that's waiting. A row's `for share` would let it go first.
-fn hold_token(edit tx: Tx, caller: SignedIn<Bearer>) {
-  Bearer { account_id, token_hash } = caller.id
-  locked = tx.one<Text>("""
-    select pg_advisory_xact_lock_shared(hashtextextended('token', {account_id}))
-    where current_setting('transaction_read_only') = 'off'
-    """)
+pub fn hold_token(edit tx: Tx, caller: SignedIn<Bearer>) {
+  // The token goes unchecked in just one case. Once a write is saved, `change_then` admits its
+  // caller again, in a snapshot, to read the reply. That's owed even if the token is now replaced.
+  if not can_save(tx) { return }
 
-  // `change_then` admits its caller again, just to read the reply to a write that has been saved.
-  if locked is none { return }
+  Bearer { account_id, token_hash } = caller.id
+  locks.lock_token(edit tx, account_id, :to_write)
 
   // This is a statement of its own, so that it sees a replacement that the lock waited for.
   is_current = tx.one<Bool>(
@@ -70,7 +66,9 @@ fn hold_token(edit tx: Tx, caller: SignedIn<Bearer>) {
   if is_current != true { fail error.new(401, "sign in to do this") }
 }
 
-// Waits for the account's writes, and holds up its later ones until the transaction ends.
-fn lock_out_writes(edit tx: Tx, account_id: Int) {
-  _ = tx.one<Text>("select pg_advisory_xact_lock(hashtextextended('token', {account_id}))")
+// A change has an actor, who is making it, and a snapshot has none. Asking Postgres instead would
+// cost every write another round trip.
+fn can_save(tx: Tx) -> Bool {
+  _ = tx.actor() catch error.Error { status: 500, .. } { return false }
+  true
 }
