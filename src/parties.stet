@@ -31,6 +31,7 @@ pub fn in_pool(edit tx: Tx, manager: auth.Owner, pool_id: Int) -> List<StoredPar
   )
 }
 
+// A `change` replies with this, and it has a name, so it needs an `Id`, as a `PoolView` does.
 data PartyView is Json {
   id: Id<Parties>,
   name: Text,

@@ -1,15 +1,13 @@
 // The routes for a pool's settlement plan.
-import error
 import json { Json }
-import sql { Row }
 import server/auth
 import server/cached
 import server/db { Tx }
 import server/http { SignedIn }
 import server/sheets
 import server/verbs { Verbs }
-import ./access
 import ./callers { Bearer }
+import ./ledger { Pool }
 import ./parties
 import ./plan_view { Outcome, PlanView, Shortfall }
 import ./pools
@@ -26,24 +24,15 @@ pub fn add_routes(edit router: http.Router<Bearer>) {
 // The revision is part of the cache's key, so a change to the pool ends its entry on every copy of
 // the server, and a change to the manager's other pools doesn't. So is the time of that change,
 // since a database that's restored gives out the same revisions again. The `ttl` only frees memory.
-data PlanOf is Json, Row { pool_id: Int, revision: Int, changed_at: Moment }
+data PlanOf is Json { pool_id: Int, pool: Pool }
 
 PlanOf is cached.Question<auth.Owner> {
   name = "settlement_plans"
   ttl = 24h
   ends_at_changes = false
   fn answer(self, manager: auth.Owner, edit tx: Tx) -> Outcome {
-    plan_view.outcome(parties.in_pool(edit tx, manager, @pool_id), @revision)
+    plan_view.outcome(parties.in_pool(edit tx, manager, @pool_id), @pool.revision)
   }
-}
-
-// Someone else's pool gets 404, as if it didn't exist.
-fn current_plan(edit tx: Tx, manager: auth.Owner, pool_id: Int) -> PlanOf {
-  error.found(
-    tx.one<PlanOf>(
-      "select id as pool_id, revision, changed_at from {access.pools(manager)} where id = {pool_id}"
-    )
-  )
 }
 
 data ShortDepots is Json { error: Text, code: Text, depots: List<Shortfall> }
@@ -58,8 +47,8 @@ pub fn not_enough_stock(depots: [Shortfall]) -> http.Response {
 
 // A `query` reads one snapshot, so the parties are those of the revision.
 fn show_plan(manager: SignedIn<Bearer>, edit tx: Tx, pool_id: Int) -> http.Response {
-  current = current_plan(edit tx, manager.owner(), pool_id)
-  match cached.get(edit tx, manager.owner(), current) {
+  pool = pools.find(edit tx, manager.owner(), pool_id)
+  match cached.get(edit tx, manager.owner(), PlanOf { pool_id, pool }) {
     :ready(plan) => {
       open_run = run_store.open_run_id(edit tx, manager.owner(), pool_id)
       http.json(200, json.encode(PlanView { ..copy plan, open_run }))
@@ -79,12 +68,12 @@ fn download_plan(
   pool_id: Int,
   reviewed: Reviewed,
 ) -> http.Response {
-  current = current_plan(edit tx, manager.owner(), pool_id)
-  pools.check_reviewed(reviewed.revision, current.revision)
+  pool = pools.find(edit tx, manager.owner(), pool_id)
+  pools.check_reviewed(reviewed.revision, pool.revision)
 
   // An open run's sheet would list the same trucks.
   run_store.check_none_open(edit tx, manager.owner(), pool_id)
-  match cached.get(edit tx, manager.owner(), current) {
+  match cached.get(edit tx, manager.owner(), PlanOf { pool_id, pool }) {
     :ready(plan) => sheets.download(
       "pool-{pool_id}-plan-{plan.revision}.csv",
       plan_view.dispatch_sheet(plan.movements),

@@ -11,6 +11,7 @@ import server/row_ids { Id }
 import server/verbs { Verbs }
 import ./access { Pools }
 import ./callers { Bearer }
+import ./ledger { Pool }
 import ./names { Name }
 import ./writers { Writer }
 
@@ -19,11 +20,9 @@ pub fn add_routes(edit router: http.Router<Bearer>) {
   router.read("GET /pools", list_pools)
 }
 
-pub data PoolView is Json, Row { id: Id<Pools>, name: Text, revision: Int }
-
 // Someone else's pool gets 404, as if it didn't exist.
-pub fn find(edit tx: Tx, manager: auth.Owner, pool_id: Int) -> PoolView {
-  error.found(tx.find<PoolView>(access.pools(manager), pool_id))
+pub fn find(edit tx: Tx, manager: auth.Owner, pool_id: Int) -> Pool {
+  error.found(tx.one<Pool>("select * from {access.pools(manager)} where id = {pool_id}"))
 }
 
 // Refuses to act on a pool that has changed since the revision that its manager reviewed.
@@ -32,6 +31,10 @@ pub fn check_reviewed(reviewed: Int?, revision: Int) {
     fail error.conflict("the pool has changed, so review its new plan", code: "stale_plan")
   }
 }
+
+// A `change` can only reply with a row's text if it has that row's `Id`, by which the library
+// checks that the row is still there before it repeats the reply. Any other id can be a plain Int.
+data PoolView is Json, Row { id: Id<Pools>, name: Text, revision: Int }
 
 data NewPool is Json { name: Name }
 

@@ -7,7 +7,7 @@ import server/db { Tx }
 import server/db_group
 import server/row
 import ./access
-import ./ledger { Pool, Transfer }
+import ./ledger { Transfer }
 import ./ledger_store
 import ./parties
 import ./pools
@@ -44,7 +44,7 @@ pub fn open(edit tx: Tx, manager: auth.Owner, pool_id: Int, reviewed: Int?) -> I
 
   // The lock comes first, so that the parties are those of the revision.
   ledger_store.lock(edit tx, manager, pool_id)
-  pool = error.found(tx.one<Pool>("select * from {access.pools(manager)} where id = {pool_id}"))
+  pool = pools.find(edit tx, manager, pool_id)
   pools.check_reviewed(reviewed, pool.revision)
   check_none_open(edit tx, manager, pool_id)
 
