@@ -1,25 +1,24 @@
-// Saves changes to a ledger. Each one locks its pool, so a pool's changes take turns.
+// Saves changes to the ledger of a pool that's locked.
 //
 // All that's saved is what `amend` or `Posting.post` leaves. Neither loads the pool's transfers, so
 // their claims are about any list of `saved` ones: if the ledger agreed with those, it still does.
 import error
-import server/auth
 import server/db { Tx }
 import server/db_group
-import server/row
 import ./access
 import ./ledger { Ledger, NewTransfer, Party, Transfer }
 import ./ledger_rules { balances_add_up, is_all_in_the_past, stock_adds_up }
+import ./locks { LockedPool }
 
 fn ledger_tables(edit stored: Ledger, edit tables: db_group.Tables) {
   tables.required_row("pool (manager_id, id)", edit stored.pool)
   tables.rows("party (manager_id, pool_id, id)", edit stored.parties)
 }
 
-fn ledger_key(manager: auth.Owner, pool_id: Int) -> db_group.Key {
-  db_group.owned_tables(access.writable_pools(manager))
-    .with_table(access.writable_parties(manager))
-    .key(["{pool_id}"])
+fn ledger_key(pool: LockedPool) -> db_group.Key {
+  db_group.owned_tables(access.writable_pools(pool.manager))
+    .with_table(access.writable_parties(pool.manager))
+    .key(["{pool.id}"])
 }
 
 // A change that saves no transfer. The claims are proved for each `change` in the program.
@@ -50,19 +49,17 @@ fn amend(edit stored: Ledger, clock: Moment, change: pure fn(edit Ledger) fails 
 // Returns the ledger as it's now stored. Fails with 404 unless the pool is the manager's.
 pub fn update(
   edit tx: Tx,
-  manager: auth.Owner,
-  pool_id: Int,
+  pool: LockedPool,
   change: pure fn(edit Ledger) fails error.Error,
 ) -> Ledger {
-  clock = read_clock(edit tx)
-  key = ledger_key(manager, pool_id)
+  key = ledger_key(pool)
   (_, saved) = db_group.update(
     edit tx,
     key,
     Ledger {},
     ledger_tables,
     Ledger.sums_to_zero,
-    stored => amend(edit stored, clock, change),
+    stored => amend(edit stored, pool.clock, change),
   )
 
   saved
@@ -99,37 +96,27 @@ fn amend_retired(
 }
 
 // Returns the party as it's now stored. Fails with 404 unless it's in that pool of the manager's.
-pub fn set_retired(
-  edit tx: Tx,
-  manager: auth.Owner,
-  pool_id: Int,
-  id: Int,
-  retired: Bool,
-) -> Party {
-  clock = read_clock(edit tx)
-
-  // The lock comes first, so that no run is opened after this has looked.
-  lock(edit tx, manager, pool_id)
-  in_open_run = is_in_open_run(edit tx, manager, pool_id, id)
-  key = ledger_key(manager, pool_id)
+pub fn set_retired(edit tx: Tx, pool: LockedPool, id: Int, retired: Bool) -> Party {
+  in_open_run = is_in_open_run(edit tx, pool, id)
+  key = ledger_key(pool)
   (_, saved) = db_group.update(
     edit tx,
     key,
     Ledger {},
     ledger_tables,
     Ledger.sums_to_zero,
-    stored => amend_retired(edit stored, clock, id, retired, in_open_run),
+    stored => amend_retired(edit stored, pool.clock, id, retired, in_open_run),
   )
 
   saved.parties[id]
 }
 
-fn is_in_open_run(edit tx: Tx, manager: auth.Owner, pool_id: Int, party_id: Int) -> Bool {
+fn is_in_open_run(edit tx: Tx, pool: LockedPool, party_id: Int) -> Bool {
   tx.one<Int>("""
     select m.step
-    from {access.runs(manager)} r
-    join {access.movements(manager)} m on m.pool_id = r.pool_id and m.run_id = r.id
-    where r.pool_id = {pool_id} and r.status = 'open'
+    from {access.runs(pool.manager)} r
+    join {access.movements(pool.manager)} m on m.pool_id = r.pool_id and m.run_id = r.id
+    where r.pool_id = {pool.id} and r.status = 'open'
       and m.transfer_id is null and {party_id} in (m.from_id, m.to_id)
     limit 1
     """)
@@ -205,34 +192,20 @@ fn Posting.post(edit self, clock: Moment, new: NewTransfer) {
 }
 
 fn transfer_tables(edit transfer: Transfer?, edit tables: db_group.Tables) {
-  tables.lock_by(["manager_id", "pool_id"])
+  tables.lock_by(["manager_id", "pool_id"])  // so that db_group needs just one lock of its own
   tables.row("transfer (manager_id, pool_id, id)", edit transfer)
 }
 
-fn transfer_key(manager: auth.Owner, pool_id: Int, id: Int) -> db_group.Key {
-  db_group.owned_tables(access.writable_transfers(manager)).key(["{pool_id}", "{id}"])
-}
-
-// Takes the pool's lock until the transaction ends, and changes nothing. Any transfer's group
-// shares that lock, and the one with id 0 has no row to load.
-pub fn lock(edit tx: Tx, manager: auth.Owner, pool_id: Int) {
-  empty: Transfer? = none
-  key = transfer_key(manager, pool_id, 0)
-  _ = db_group.update(edit tx, key, empty, transfer_tables, _ => true, _ => {})
-}
-
-// Locks the pool first, so that its transfers' ids are in the order that they're saved.
-fn next_transfer_id(edit tx: Tx, manager: auth.Owner, pool_id: Int) -> Int {
-  lock(edit tx, manager, pool_id)
-  db_group.next_id(edit tx, "transfer (id)")
+fn transfer_key(pool: LockedPool, id: Int) -> db_group.Key {
+  db_group.owned_tables(access.writable_transfers(pool.manager)).key(["{pool.id}", "{id}"])
 }
 
 // Saves a transfer together with the balances that it moves, and returns it with its id.
-pub fn record(edit tx: Tx, manager: auth.Owner, pool_id: Int, new: NewTransfer) -> (Int, Transfer) {
-  clock = read_clock(edit tx)
-  id = next_transfer_id(edit tx, manager, pool_id)
-  pool_key = ledger_key(manager, pool_id)
-  new_key = transfer_key(manager, pool_id, id)
+pub fn record(edit tx: Tx, pool: LockedPool, new: NewTransfer) -> (Int, Transfer) {
+  // Under the lock, a pool's transfers get their ids in the order that they're saved.
+  id = db_group.next_id(edit tx, "transfer (id)")
+  pool_key = ledger_key(pool)
+  new_key = transfer_key(pool, id)
 
   (_, saved) = db_group.update_several(
     edit tx,
@@ -241,11 +214,8 @@ pub fn record(edit tx: Tx, manager: auth.Owner, pool_id: Int, new: NewTransfer) 
       groups.add(pool_key, edit posting.ledger, ledger_tables, Ledger.sums_to_zero)
       groups.add(new_key, edit posting.transfer, transfer_tables, _ => true)
     },
-    posting => posting.post(clock, new),
+    posting => posting.post(pool.clock, new),
   )
 
   (id, saved.transfer else panic("the transfer has just been saved"))
 }
-
-// The database's clock, which all copies of the server share. It says when the transaction began.
-fn read_clock(edit tx: Tx) -> Moment { row.required(tx.one<Moment>("select now()")) }

@@ -62,9 +62,8 @@ fn add_party(manager: Writer, edit tx: Tx, pool_id: Int, new: NewParty) -> Creat
     "a depot needs a stock, and a carrier has none",
   )
 
-  saved = ledger_store.update(edit tx, manager.owner(), pool_id, stored => {
-    stored.add_party(new.name, new.stock)
-  })
+  pool = manager.lock_pool(edit tx, pool_id)
+  saved = ledger_store.update(edit tx, pool, stored => { stored.add_party(new.name, new.stock) })
 
   id = maps.last_key(saved.parties)
   Created(view(id, saved.parties[id]))
@@ -73,9 +72,8 @@ fn add_party(manager: Writer, edit tx: Tx, pool_id: Int, new: NewParty) -> Creat
 data YardCount is Json { stock: Stock }
 
 fn count_yard(manager: Writer, edit tx: Tx, pool_id: Int, id: Int, count: YardCount) -> PartyView {
-  saved = ledger_store.update(edit tx, manager.owner(), pool_id, stored => {
-    stored.count_yard(id, count.stock)
-  })
+  pool = manager.lock_pool(edit tx, pool_id)
+  saved = ledger_store.update(edit tx, pool, stored => { stored.count_yard(id, count.stock) })
 
   view(id, saved.parties[id])
 }
@@ -89,7 +87,8 @@ fn set_retired(
   id: Int,
   wanted: Retirement,
 ) -> PartyView {
-  view(id, ledger_store.set_retired(edit tx, manager.owner(), pool_id, id, wanted.retired))
+  pool = manager.lock_pool(edit tx, pool_id)
+  view(id, ledger_store.set_retired(edit tx, pool, id, wanted.retired))
 }
 
 data PartyList is Json { items: List<PartyView> }

@@ -18,7 +18,7 @@ import ./plans
 import ./pools
 import ./run_plan { Carried, TrackedMovement }
 import ./run_state { Delivery, Status }
-import ./run_store { RunKey }
+import ./run_store
 import ./transfers { TransferView }
 import ./writers { Writer }
 
@@ -36,6 +36,7 @@ pub fn add_routes(edit router: http.Router<Bearer>) {
   router.change_then("POST /pools/:pool_id/runs/:run_id/close", close_run, show_closed)
 }
 
+data RunKey is Json { pool_id: Int, run_id: Int }
 data RunSummary is Json, Row { id: Int, opened_at: Moment, revision: Int, status: Status }
 
 data RunView is Json {
@@ -86,7 +87,8 @@ fn open_run(
   pool_id: Int,
   new: NewRun,
 ) -> http.Noted<db.NoNote, RunKey> {
-  run_id = run_store.open(edit tx, manager.owner(), pool_id, new.revision)
+  pool = manager.lock_pool(edit tx, pool_id)
+  run_id = run_store.open(edit tx, pool, new.revision)
   http.Noted { note: (), reply: RunKey { pool_id, run_id } }
 }
 
@@ -141,8 +143,8 @@ fn confirm_movement(
   step: Int,
   delivery: Delivery,
 ) -> Created<TransferView> {
-  (id, saved) =
-    run_store.confirm(edit tx, manager.owner(), RunKey { pool_id, run_id }, step, delivery)
+  pool = manager.lock_pool(edit tx, pool_id)
+  (id, saved) = run_store.confirm(edit tx, pool, run_id, step, delivery)
   Created(transfers.view(id, saved))
 }
 
@@ -155,9 +157,9 @@ fn close_run(
   claim ledger_store.update never called and ledger_store.record never called
   claim ledger_store.set_retired never called
 
-  key = RunKey { pool_id, run_id }
-  _ = run_store.update(edit tx, manager.owner(), key, run => run.close())
-  http.Noted { note: (), reply: key }
+  pool = manager.lock_pool(edit tx, pool_id)
+  run_store.update(edit tx, pool, run_id, run => run.close())
+  http.Noted { note: (), reply: RunKey { pool_id, run_id } }
 }
 
 fn show_closed(manager: Writer, edit tx: Tx, key: RunKey) -> RunView? {

@@ -36,7 +36,8 @@ fn record_transfer(
   pool_id: Int,
   new: NewTransfer,
 ) -> Created<TransferView> {
-  (id, saved) = ledger_store.record(edit tx, manager.owner(), pool_id, new)
+  pool = manager.lock_pool(edit tx, pool_id)
+  (id, saved) = ledger_store.record(edit tx, pool, new)
   Created(view(id, saved))
 }
 

@@ -9,7 +9,7 @@ import server/http { SignedIn, Staff }
 import server/verbs
 import ./access
 import ./callers { Bearer }
-import ./locks
+import ./locks { LockedPool }
 
 // Any account, for a write to its own pools.
 pub check Writer { caller: SignedIn<Bearer> }
@@ -23,6 +23,10 @@ pub Writer is verbs.Caller<Bearer> {
 }
 
 pub fn Writer.owner(self) -> auth.Owner { @caller.owner() }
+
+pub fn Writer.lock_pool(self, edit tx: Tx, pool_id: Int) -> LockedPool {
+  locks.lock_pool(edit tx, @caller, pool_id)
+}
 
 pub check StaffWriter { pub readonly staff: Staff<Bearer> }
 
