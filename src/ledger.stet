@@ -174,28 +174,38 @@ pub fn Ledger.count_yard(edit self, depot_id: Int, stock: Stock) {
   depot.counted_at = @pool.changed_at
 }
 
-// Retires a party, or brings it back. It's `in_open_run` if it gives or takes in an unconfirmed
-// movement of one.
-pub fn Ledger.set_retired(edit self, party_id: Int, retired: Bool, in_open_run: Bool) {
+// A party is `in_open_run` if it gives or takes in an unconfirmed movement of one.
+pub fn Ledger.retire(edit self, party_id: Int, in_open_run: Bool) {
   claim every id: Int { id == party_id or @parties.get(id) == (old @parties).get(id) }
   claim succeeds
-    == ((old @parties).get(party_id) is some(party)
-      and (not retired or (party.balance == 0 and not in_open_run)))
+    == ((old @parties).get(party_id) is some(party) and party.balance == 0 and not in_open_run)
   claim if succeeds {
     (old @parties).get(party_id) is some(before)
-      and @parties.get(party_id) == Party { ..before, retired }
+      and @parties.get(party_id) == Party { ..before, retired: true }
   }
 
   edit party = @parties.get(party_id) else fail error.not_found()
-  if retired and party.balance != 0 {
+  if party.balance != 0 {
     fail error.conflict("the party still owes or is owed pallets", code: "not_settled")
   }
 
-  if retired and in_open_run {
+  if in_open_run {
     fail error.conflict("an open run still has a movement for the party", code: "in_open_run")
   }
 
-  party.retired = retired
+  party.retired = true
+}
+
+pub fn Ledger.bring_back(edit self, party_id: Int) {
+  claim every id: Int { id == party_id or @parties.get(id) == (old @parties).get(id) }
+  claim succeeds == (old @parties).has(party_id)
+  claim if succeeds {
+    (old @parties).get(party_id) is some(before)
+      and @parties.get(party_id) == Party { ..before, retired: false }
+  }
+
+  edit party = @parties.get(party_id) else fail error.not_found()
+  party.retired = false
 }
 
 // Moves the balances of the transfer's two parties, and the stock of either that's a depot.
@@ -232,8 +242,8 @@ pub fn Ledger.record(edit self, new: NewTransfer) -> Transfer {
   error.check(from_id != to_id, "a transfer needs two different parties", code: "same_party")
 
   if @is_retired(from_id) or @is_retired(to_id) {
-    _ = (@party(from_id), @party(to_id))  // An outsider's refusal comes first.
-    fail party_retired()
+    are_in_pool = @parties.has(from_id) and @parties.has(to_id)
+    fail if are_in_pool { party_retired() } else { unknown_party() }
   }
 
   giver = @party(from_id).after_receiving(-pallets, exchanged_at)
@@ -266,11 +276,7 @@ spec fn Ledger.has_room(self, id: Int, pallets: Int, at: Moment) -> Bool {
   at < counted_at or 0 <= stock + pallets <= 1_000_000_000
 }
 
-// A transfer with an outsider would have only one side in the pool, and break its zero sum.
-fn Ledger.party(self, id: Int) -> Party {
-  @parties.get(id)
-    else fail error.new(422, "both parties have to be in the pool", code: "unknown_party")
-}
+fn Ledger.party(self, id: Int) -> Party { @parties.get(id) else fail unknown_party() }
 
 fn Ledger.is_retired(self, id: Int) -> Bool { @parties.get(id)?.retired == true }
 
@@ -288,6 +294,11 @@ fn Party.after_receiving(self, pallets: Balance, exchanged_at: Moment) -> Party 
   }
 
   after
+}
+
+// A transfer with an outsider would have only one side in the pool, and break its zero sum.
+fn unknown_party() -> error.Error {
+  error.new(422, "both parties have to be in the pool", code: "unknown_party")
 }
 
 fn party_retired() -> error.Error {

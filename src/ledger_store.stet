@@ -2,11 +2,10 @@
 //
 // All that's saved is what `amend` or `Posting.post` leaves. Neither loads the pool's transfers, so
 // their claims are about any list of `saved` ones: if the ledger agreed with those, it still does.
-import error
 import server/db { Tx }
 import server/db_group
 import ./access
-import ./ledger { Ledger, NewTransfer, Party, Transfer }
+import ./ledger { Ledger, NewTransfer, Party, Stock, Transfer }
 import ./ledger_rules { balances_add_up, is_all_in_the_past, stock_adds_up }
 import ./locks { LockedPool }
 
@@ -21,8 +20,23 @@ fn ledger_key(pool: LockedPool) -> db_group.Key {
     .key(["{pool.id}"])
 }
 
-// A change that saves no transfer. The claims are proved for each `change` in the program.
-fn amend(edit stored: Ledger, clock: Moment, change: pure fn(edit Ledger) fails error.Error) {
+// A change that saves no transfer.
+pub type Amendment =
+  | add_party(name: Text, stock: Stock?)
+  | count_yard(depot_id: Int, stock: Stock)
+  | retire(party_id: Int, in_open_run: Bool)
+  | bring_back(party_id: Int)
+
+// The party that's to be retired or brought back, and whether it should end up retired.
+spec fn Amendment.retirement(self) -> (Int, Bool)? {
+  match self {
+    :retire(party_id, _) => (party_id, true)
+    :bring_back(party_id) => (party_id, false)
+    :add_party(_, _) | :count_yard(_, _) => none
+  }
+}
+
+fn amend(edit stored: Ledger, clock: Moment, amendment: Amendment) {
   claim every saved: List<Transfer> {
     if succeeds and balances_add_up(old stored, saved) { balances_add_up(stored, saved) }
   }
@@ -43,47 +57,23 @@ fn amend(edit stored: Ledger, clock: Moment, change: pure fn(edit Ledger) fails 
     }
   }
 
-  stored.revise(clock, change)
-}
-
-// Returns the ledger as it's now stored. Fails with 404 unless the pool is the manager's.
-pub fn update(
-  edit tx: Tx,
-  pool: LockedPool,
-  change: pure fn(edit Ledger) fails error.Error,
-) -> Ledger {
-  key = ledger_key(pool)
-  (_, saved) = db_group.update(
-    edit tx,
-    key,
-    Ledger {},
-    ledger_tables,
-    Ledger.sums_to_zero,
-    stored => amend(edit stored, pool.clock, change),
-  )
-
-  saved
-}
-
-// Asking for the state that a party already has isn't a change, so it leaves the revision alone.
-fn amend_retired(
-  edit stored: Ledger,
-  clock: Moment,
-  party_id: Int,
-  retired: Bool,
-  in_open_run: Bool,
-) {
-  spec is_repeat = (old stored).parties.get(party_id)?.retired == retired
+  // Asking for the state that a party already has isn't a change, so it leaves the revision alone.
+  spec is_repeat = amendment.retirement() is some((party_id, retired))
+    and (old stored).parties.get(party_id)?.retired == retired
   claim if is_repeat { succeeds and identical(stored, old stored) }
   claim if succeeds and not is_repeat { stored.pool.revision == old stored.pool.revision + 1 }
-  claim if succeeds { stored.parties.get(party_id)?.retired == retired }
+  claim if succeeds and amendment.retirement() is some((party_id, retired)) {
+    stored.parties.get(party_id)?.retired == retired
+  }
 
   // An open run's truck is never left with a party that's newly retired.
-  claim if succeeds and in_open_run and stored.parties.get(party_id)?.retired == true { is_repeat }
+  claim if succeeds and amendment is :retire(_, in_open_run) and in_open_run { is_repeat }
 
-  // No balance, stock or count changes.
+  // Retiring a party or bringing it back changes no balance, stock or count.
   claim every id: Int {
-    if succeeds and (old stored).parties.get(id) is some(before) {
+    if succeeds
+        and amendment.retirement() is not none
+        and (old stored).parties.get(id) is some(before) {
       stored.parties.get(id) is some(after)
         and after.balance == before.balance
         and after.stock == before.stock
@@ -91,36 +81,35 @@ fn amend_retired(
     }
   }
 
-  if stored.parties.get(party_id)?.retired == retired { return }
-  amend(edit stored, clock, revised => revised.set_retired(party_id, retired, in_open_run))
+  if amendment.is_already_so(stored) { return }
+  stored.revise(clock, revised => match amendment {
+    :add_party(name, stock) => revised.add_party(name, stock)
+    :count_yard(depot_id, stock) => revised.count_yard(depot_id, stock)
+    :retire(party_id, in_open_run) => revised.retire(party_id, in_open_run)
+    :bring_back(party_id) => revised.bring_back(party_id)
+  })
 }
 
-// Returns the party as it's now stored. Fails with 404 unless it's in that pool of the manager's.
-pub fn set_retired(edit tx: Tx, pool: LockedPool, id: Int, retired: Bool) -> Party {
-  in_open_run = is_in_open_run(edit tx, pool, id)
-  key = ledger_key(pool)
+fn Amendment.is_already_so(self, stored: Ledger) -> Bool {
+  match self {
+    :retire(party_id, _) => stored.parties.get(party_id)?.retired == true
+    :bring_back(party_id) => stored.parties.get(party_id)?.retired == false
+    :add_party(_, _) | :count_yard(_, _) => false
+  }
+}
+
+// Returns the ledger as it's now stored. Fails with 404 unless the pool is the manager's.
+pub fn update(edit tx: Tx, pool: LockedPool, amendment: Amendment) -> Ledger {
   (_, saved) = db_group.update(
     edit tx,
-    key,
+    ledger_key(pool),
     Ledger {},
     ledger_tables,
     Ledger.sums_to_zero,
-    stored => amend_retired(edit stored, pool.clock, id, retired, in_open_run),
+    stored => amend(edit stored, pool.clock, amendment),
   )
 
-  saved.parties[id]
-}
-
-fn is_in_open_run(edit tx: Tx, pool: LockedPool, party_id: Int) -> Bool {
-  tx.one<Int>("""
-    select m.step
-    from {access.runs(pool.manager)} r
-    join {access.movements(pool.manager)} m on m.pool_id = r.pool_id and m.run_id = r.id
-    where r.pool_id = {pool.id} and r.status = 'open'
-      and m.transfer_id is null and {party_id} in (m.from_id, m.to_id)
-    limit 1
-    """)
-    is not none
+  saved
 }
 
 // A pool's transfers pile up, so a change loads only the new one, under the pool's lock.

@@ -35,10 +35,10 @@
 //   reopen one.
 // - A retired party owes or is owed pallets, so that a plan has to name it or leave it unsettled.
 //   `Ledger.revise` claims that no change leaves one so, and the database checks that too.
-// - Retiring a party or bringing it back moves a balance or a stock. `amend_retired` claims that it
+// - Retiring a party or bringing it back moves a balance or a stock. `amend` claims that it
 //   doesn't.
-// - A party is retired while an open run has a truck for it. `ledger_store.set_retired` looks under
-//   the pool's lock, `amend_retired` claims to refuse it then, and the database checks that too.
+// - A party is retired while an open run has a truck for it. `parties.set_retired` looks under
+//   the pool's lock, `amend` claims to refuse it then, and the database checks that too.
 // - A transfer or a count is recorded for a retired party. `Posting.post` and `Ledger.revise` claim
 //   that none is, and they take turns with retiring under the pool's lock.
 // - A token works after it's been replaced. An account has room for one, and the database won't
@@ -76,7 +76,6 @@ claim never uses Db.write except [
   accounts.add_routes,
   pools.add_pool,
   ledger_store.update,
-  ledger_store.set_retired,
   ledger_store.record,
   run_store.open,
   run_store.update,

@@ -11,9 +11,10 @@ import server/verbs { Verbs }
 import ./access { Parties }
 import ./callers { Bearer }
 import ./ledger { Kind, Party, Stock }
-import ./ledger_store
+import ./ledger_store { Amendment }
 import ./names { Name }
 import ./pools
+import ./run_store
 import ./writers { Writer }
 
 pub fn add_routes(edit router: http.Router<Bearer>) {
@@ -63,7 +64,7 @@ fn add_party(manager: Writer, edit tx: Tx, pool_id: Int, new: NewParty) -> Creat
   )
 
   pool = manager.lock_pool(edit tx, pool_id)
-  saved = ledger_store.update(edit tx, pool, stored => { stored.add_party(new.name, new.stock) })
+  saved = ledger_store.update(edit tx, pool, :add_party(new.name, new.stock))
 
   id = maps.last_key(saved.parties)
   Created(view(id, saved.parties[id]))
@@ -73,7 +74,7 @@ data YardCount is Json { stock: Stock }
 
 fn count_yard(manager: Writer, edit tx: Tx, pool_id: Int, id: Int, count: YardCount) -> PartyView {
   pool = manager.lock_pool(edit tx, pool_id)
-  saved = ledger_store.update(edit tx, pool, stored => { stored.count_yard(id, count.stock) })
+  saved = ledger_store.update(edit tx, pool, :count_yard(id, count.stock))
 
   view(id, saved.parties[id])
 }
@@ -88,7 +89,14 @@ fn set_retired(
   wanted: Retirement,
 ) -> PartyView {
   pool = manager.lock_pool(edit tx, pool_id)
-  view(id, ledger_store.set_retired(edit tx, pool, id, wanted.retired))
+  amendment: Amendment = if wanted.retired {
+    :retire(id, in_open_run: run_store.is_in_open_run(edit tx, pool, id))
+  } else {
+    :bring_back(id)
+  }
+
+  saved = ledger_store.update(edit tx, pool, amendment)
+  view(id, saved.parties[id])
 }
 
 data PartyList is Json { items: List<PartyView> }

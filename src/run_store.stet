@@ -24,6 +24,19 @@ pub fn check_none_open(edit tx: Tx, manager: auth.Owner, pool_id: Int) {
   }
 }
 
+// Whether the party gives or takes in an unconfirmed movement of an open run.
+pub fn is_in_open_run(edit tx: Tx, pool: LockedPool, party_id: Int) -> Bool {
+  tx.one<Int>("""
+    select m.step
+    from {access.runs(pool.manager)} r
+    join {access.movements(pool.manager)} m on m.pool_id = r.pool_id and m.run_id = r.id
+    where r.pool_id = {pool.id} and r.status = 'open'
+      and m.transfer_id is null and {party_id} in (m.from_id, m.to_id)
+    limit 1
+    """)
+    is not none
+}
+
 data NewMovement is Row {
   pool_id: Int,
   run_id: Int,
@@ -38,7 +51,6 @@ data NewCarried is Row { pool_id: Int, run_id: Int, party_id: Int, balance: Int 
 // Returns the new run's id. Fails with 404 unless the pool is the manager's.
 pub fn open(edit tx: Tx, pool: LockedPool, reviewed: Int?) -> Int {
   claim ledger_store.update never called and ledger_store.record never called
-  claim ledger_store.set_retired never called
 
   Pool { revision, changed_at } = pools.find(edit tx, pool.manager, pool.id)
   pools.check_reviewed(reviewed, revision)

@@ -155,7 +155,6 @@ fn close_run(
   run_id: Int,
 ) -> http.Noted<db.NoNote, RunKey> {
   claim ledger_store.update never called and ledger_store.record never called
-  claim ledger_store.set_retired never called
 
   pool = manager.lock_pool(edit tx, pool_id)
   run_store.update(edit tx, pool, run_id, run => run.close())
