@@ -5,7 +5,18 @@ import sql { Row }
 import ./parties { StoredParty }
 import ./settlement
 
-pub data MovementView { step: Int, from_id: Int, from: Text, to_id: Int, to: Text, pallets: Int }
+// A movement as a plan or a run shows it. The last two fields are there once it's confirmed.
+pub data MovementView {
+  step: Int,
+  from_id: Int,
+  from: Text,
+  to_id: Int,
+  to: Text,
+  pallets: Int,
+  delivered: Int? = none,
+  transfer_id: Int? = none,
+}
+
 pub MovementView is Row
 
 pub data PlanView is Json {
@@ -79,6 +90,13 @@ pub fn outcome(rows: [StoredParty], revision: Int) -> Outcome {
   claim if result is :ready(shown) {
     every i in 0..shown.movements.size {
       shown.movements[i].step == i + 1 and shown.movements[i].pallets > 0
+    }
+  }
+
+  // Only a run's movements are ever confirmed.
+  claim if result is :ready(shown) {
+    every movement in shown.movements {
+      movement.delivered is none and movement.transfer_id is none
     }
   }
 
@@ -189,7 +207,7 @@ pub fn dispatch_sheet(movements: [MovementView]) -> csv.Writer {
   for done, movement in movements {
     invariant is_sheet_of(sheet.pending_text(), movements[..done], csv.Writer.for_people(','))
 
-    MovementView { step, from, to, pallets, from_id, to_id } = movement
+    MovementView { step, from, to, pallets, from_id, to_id, .. } = movement
     sheet.write_row(["{step}", from, to, "{pallets}", "{from_id}", "{to_id}"])
   }
 

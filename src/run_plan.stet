@@ -1,5 +1,4 @@
 // What a run asks of the trucks. It's a plan for as much of each balance as can be settled now.
-import format { Flat }
 import sql { Row }
 import ./ledger { Party }
 import ./parties { StoredParty }
@@ -10,13 +9,6 @@ import ./shares
 pub data Carried is Row { id: Int, name: Text, balance: Int }
 
 pub data Opening { movements: List<MovementView>, carried: List<Carried> }
-
-// A movement of a saved run. The last two fields are there once it's confirmed.
-pub data TrackedMovement is Row {
-  planned: Flat<MovementView>,
-  delivered: Int? = none,
-  transfer_id: Int? = none,
-}
 
 spec fn sent_by(movements: [MovementView], id: Int) -> Int {
   movements.sum(movement => if movement.from_id == id { movement.pallets } else { 0 })
@@ -123,8 +115,8 @@ pub fn opening(rows: [StoredParty], revision: Int) -> Opening {
 // The movements that a run's sheet should list, unless some depots can't supply them.
 pub type Outstanding = ready(List<MovementView>) | short(List<Shortfall>)
 
-spec fn unconfirmed(movements: [TrackedMovement]) -> [MovementView] {
-  movements.filter(movement => movement.transfer_id is none).map(movement => movement.planned.value)
+spec fn unconfirmed(movements: [MovementView]) -> [MovementView] {
+  movements.filter(movement => movement.transfer_id is none)
 }
 
 spec fn is_short_for(movements: [MovementView], depot: Shortfall, row: StoredParty) -> Bool {
@@ -136,7 +128,7 @@ spec fn is_short_for(movements: [MovementView], depot: Shortfall, row: StoredPar
 }
 
 // `rows` are the parties as they are now, and not as they were when the run was opened.
-pub fn outstanding(movements: [TrackedMovement], rows: [StoredParty]) -> Outstanding {
+pub fn outstanding(movements: [MovementView], rows: [StoredParty]) -> Outstanding {
   claim if result is :ready(listed) { listed == unconfirmed(movements) }
 
   // All that the sheet takes from a depot is on its yard, so the trucks can go in any order.
@@ -159,7 +151,7 @@ pub fn outstanding(movements: [TrackedMovement], rows: [StoredParty]) -> Outstan
       }
   }
 
-  listed = movements.filter(it => it.transfer_id is none).map(it => copy it.planned.value)
+  listed = movements.filter(it => it.transfer_id is none)
   depots = rows
     .map(row => Shortfall { id: row.id, name: row.party.name, short_by: short_by(listed, row) })
     .filter(depot => depot.short_by > 0)

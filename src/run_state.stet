@@ -11,12 +11,13 @@ pub Status is Row
 pub data Heading { status: Status = :open }
 pub Heading is Row
 
-// A movement is confirmed once it has the id of the transfer that records it.
-pub data Movement { from_id: Int, to_id: Int, pallets: Pallets, transfer_id: Int? = none }
-pub Movement is Row
+// A movement's row, which has no names. It's confirmed once it has the id of the transfer that
+// records it.
+pub data StoredMovement { from_id: Int, to_id: Int, pallets: Pallets, transfer_id: Int? = none }
+pub StoredMovement is Row
 
 // The movements are keyed by their steps.
-pub data Run { heading: Heading = Heading {}, movements: Map<Int, Movement> = Map() }
+pub data Run { heading: Heading = Heading {}, movements: Map<Int, StoredMovement> = Map() }
 
 // What a manager reports of a truck. Only a short delivery needs its `pallets`.
 pub type Delivered = Int where it >= 1
@@ -91,11 +92,11 @@ pub fn Run.confirm(edit self, step: Int, transfer_id: Int) {
       == every _, movement in @movements { movement.transfer_id is not none }
   }
 
-  @movements[step] = Movement { ..@unconfirmed(step), transfer_id }
+  @movements[step] = StoredMovement { ..@unconfirmed(step), transfer_id }
   if @movements.all((_, movement) => movement.transfer_id is not none) { @close() }
 }
 
-fn Run.unconfirmed(self, step: Int) -> Movement {
+fn Run.unconfirmed(self, step: Int) -> StoredMovement {
   movement = @movements.get(step) else fail error.not_found()
   if movement.transfer_id is not none {
     fail error.conflict("that movement has already been confirmed", code: "already_confirmed")

@@ -1,6 +1,5 @@
 // Saves a pool's runs. Each change needs the pool's lock, and so takes turns with the ledger's.
 import error
-import sql { Row }
 import server/auth
 import server/db { Tx }
 import server/db_group
@@ -11,8 +10,8 @@ import ./ledger_store
 import ./locks { LockedPool }
 import ./parties
 import ./pools
-import ./run_plan
-import ./run_state { Delivery, Heading, Movement, Run }
+import ./run_plan { Opening }
+import ./run_state { Delivery, Heading, Run, StoredMovement }
 
 pub fn open_run_id(edit tx: Tx, manager: auth.Owner, pool_id: Int) -> Int? {
   tx.one<Int>("select id from {access.runs(manager)} where pool_id = {pool_id} and status = 'open'")
@@ -37,17 +36,6 @@ pub fn is_in_open_run(edit tx: Tx, pool: LockedPool, party_id: Int) -> Bool {
     is not none
 }
 
-data NewMovement is Row {
-  pool_id: Int,
-  run_id: Int,
-  step: Int,
-  from_id: Int,
-  to_id: Int,
-  pallets: Int,
-}
-
-data NewCarried is Row { pool_id: Int, run_id: Int, party_id: Int, balance: Int }
-
 // Returns the new run's id. Fails with 404 unless the pool is the manager's.
 pub fn open(edit tx: Tx, pool: LockedPool, reviewed: Int?) -> Int {
   claim ledger_store.update never called and ledger_store.record never called
@@ -66,27 +54,28 @@ pub fn open(edit tx: Tx, pool: LockedPool, reviewed: Int?) -> Int {
     values ({pool.id}, greatest(now(), {changed_at}), {revision}, 'open') returning id
     """))
 
-  _ = tx.insert_all(
-    access.writable_movements(pool.manager),
-    opening.movements.map(it => {
-      NewMovement {
-        pool_id: pool.id,
-        run_id,
-        step: it.step,
-        from_id: it.from_id,
-        to_id: it.to_id,
-        pallets: it.pallets,
-      }
-    }),
-  )
-  _ = tx.insert_all(
-    access.writable_carried(pool.manager),
-    opening.carried.map(party => {
-      NewCarried { pool_id: pool.id, run_id, party_id: party.id, balance: party.balance }
-    }),
-  )
-
+  insert_opening(edit tx, pool, run_id, opening)
   run_id
+}
+
+// Each table's rows go in one statement, with an array for each column.
+fn insert_opening(edit tx: Tx, pool: LockedPool, run_id: Int, opening: Opening) {
+  Opening { movements, carried } = opening
+  tx.execute("""
+    insert into {access.writable_movements(pool.manager)}
+      (pool_id, run_id, step, from_id, to_id, pallets)
+    select {pool.id}, {run_id}, step, from_id, to_id, pallets from unnest(
+      {movements.map(it => it.step)}::bigint[], {movements.map(it => it.from_id)}::bigint[],
+      {movements.map(it => it.to_id)}::bigint[], {movements.map(it => it.pallets)}::bigint[]
+    ) as planned (step, from_id, to_id, pallets)
+    """)
+
+  tx.execute("""
+    insert into {access.writable_carried(pool.manager)} (pool_id, run_id, party_id, balance)
+    select {pool.id}, {run_id}, party_id, balance from unnest(
+      {carried.map(it => it.id)}::bigint[], {carried.map(it => it.balance)}::bigint[]
+    ) as unsettled (party_id, balance)
+    """)
 }
 
 fn run_tables(edit run: Run, edit tables: db_group.Tables) {
@@ -114,7 +103,7 @@ fn read_step(edit tx: Tx, pool: LockedPool, run_id: Int, step: Int) -> Run {
     select * from {access.runs(pool.manager)} where pool_id = {pool.id} and id = {run_id}
     """))
 
-  movement = tx.one<Movement>("""
+  movement = tx.one<StoredMovement>("""
     select * from {access.movements(pool.manager)}
     where pool_id = {pool.id} and run_id = {run_id} and step = {step}
     """)

@@ -13,10 +13,10 @@ import ./access
 import ./callers { Bearer }
 import ./ledger_store
 import ./parties
-import ./plan_view
+import ./plan_view { MovementView }
 import ./plans
 import ./pools
-import ./run_plan { Carried, TrackedMovement }
+import ./run_plan { Carried }
 import ./run_state { Delivery, Status }
 import ./run_store
 import ./transfers { TransferView }
@@ -41,7 +41,7 @@ data RunSummary is Json, Row { id: Int, opened_at: Moment, revision: Int, status
 
 data RunView is Json {
   summary: Flat<RunSummary>,
-  movements: List<TrackedMovement>,
+  movements: List<MovementView>,
   carried: List<Carried>,
 }
 
@@ -53,8 +53,8 @@ fn find(edit tx: Tx, manager: auth.Owner, key: RunKey) -> RunSummary {
 }
 
 // A party is never renamed, so these are the names that the run was opened with.
-fn movements_of(edit tx: Tx, manager: auth.Owner, key: RunKey) -> List<TrackedMovement> {
-  tx.all<TrackedMovement>("""
+fn movements_of(edit tx: Tx, manager: auth.Owner, key: RunKey) -> List<MovementView> {
+  tx.all<MovementView>("""
     select m.step, m.from_id, giver.name as "from", m.to_id, taker.name as "to", m.pallets,
       t.pallets as delivered, m.transfer_id
     from {access.movements(manager)} m
@@ -96,7 +96,11 @@ fn open_run(
 fn show_opened(manager: Writer, edit tx: Tx, key: RunKey) -> Created<RunView>? {
   var run = view(edit tx, manager.owner(), key)
   run.summary.value.status = :open
-  run.movements = run.movements.map(movement => TrackedMovement { planned: movement.planned })
+  for edit movement in run.movements {
+    movement.delivered = none
+    movement.transfer_id = none
+  }
+
   Created(run)
 }
 

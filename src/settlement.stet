@@ -5,16 +5,17 @@
 import ./grouping
 import ./ledger { Balance, Party }
 
-pub data Movement { from: Size, to: Size, pallets: Int }
+// Its parties are positions in that list. `plan_view` gives them their ids and names.
+pub data IndexedMovement { from: Size, to: Size, pallets: Int }
 
 // `is_shortest` says that no plan has fewer movements. If it's false, one may or may not.
-pub data Plan { movements: List<Movement>, is_shortest: Bool }
+pub data Plan { movements: List<IndexedMovement>, is_shortest: Bool }
 
 // Some depot owes more than it holds, so it would end below zero under any plan.
 pub data NotEnoughStock {}
 
 // How many more pallets a party has once these movements have been made.
-spec fn gain(movements: [Movement], party: Int) -> Int {
+spec fn gain(movements: [IndexedMovement], party: Int) -> Int {
   movements.sum(movement => {
     (if movement.to == party { movement.pallets } else { 0 })
       - (if movement.from == party { movement.pallets } else { 0 })
@@ -71,7 +72,7 @@ pub fn plan(parties: [Party]) -> Plan {
 
   if parties.any(party => shortfall(party) > 0) { fail NotEnoughStock {} }
 
-  var left: List<Int> = parties.map(party => party.balance), movements = List<Movement>()
+  var left: List<Int> = parties.map(party => party.balance), movements = List<IndexedMovement>()
 
   // The groups only choose who pays whom, so the claims hold whatever they are.
   groups = grouping.split(left)
@@ -94,7 +95,7 @@ pub fn plan(parties: [Party]) -> Plan {
     pallets = min(-left[from], left[to])
     left[from] += pallets
     left[to] -= pallets
-    movements.push(Movement { from, to, pallets })
+    movements.push(IndexedMovement { from, to, pallets })
   }
 
   Plan { movements, is_shortest: groups.is_best }

@@ -11,7 +11,7 @@ expect plan([carrier(0), depot(0, 0)]).movements == []
 
 test "a chain of debts is one movement, which passes by the depot in the middle" {
   expect plan([carrier(30), depot(0, 0), depot(-30, 30)]).movements
-    == [Movement { from: 2, to: 0, pallets: 30 }]
+    == [IndexedMovement { from: 2, to: 0, pallets: 30 }]
 }
 
 test "a depot that's one pallet short stops the plan" {
@@ -36,7 +36,7 @@ test "the ledger accepts a plan's movements in order, from yards with nothing to
   for id, party in parties { pool.parties[id] = party }
 
   for movement in plan(parties).movements {
-    Movement { from, to, pallets } = movement
+    IndexedMovement { from, to, pallets } = movement
     _ = pool.record(ledger.NewTransfer { from_id: from, to_id: to, pallets })
   }
 
