@@ -1,55 +1,22 @@
-// An HTTP service that reconciles the pallets that depots and carriers owe each other. Any number
-// of copies can share the database.
+// An HTTP service that reconciles the pallets that depots and carriers owe each other.
 //
-// What must never happen, and what stops it:
-// - A plan leaves a balance unsettled, overdraws a depot or has too many movements.
-//   `settlement.plan` has a claim against each, and `plan_view.outcome` repeats them for the ids
-//   and names that people see.
-// - The CSV's ids send a truck that isn't the plan's. `plan_view.dispatch_sheet` claims that each
-//   line has its movement's ids.
-// - A stale plan is shown. Plans are cached by the pool's revision and the time of its last
-//   change, and `Ledger.revise` claims that every change raises both.
-// - A pool's balances don't sum to zero. `Ledger.revise` claims that every change keeps the sum,
-//   and the database checks it at each commit.
-// - A saved balance isn't what the saved transfers add up to. Every write goes through `amend` or
-//   `Posting.post`, which claim it, and the database won't change a saved transfer.
-// - A depot's stock isn't its last count moved by the transfers since. Those two claim that too,
-//   which holds because `Ledger.revise` dates each change after the last.
-// - A transfer with an impossible year passes for a late one, and so leaves its pallets in a stock.
-//   `Ledger.record` claims to refuse a time before 2000, and `Posting.post` that the stock drops.
-// - A transfer is listed before one that was saved earlier. `ledger_store.record` takes its id
-//   under the pool's lock, and the tests' database checks that at each commit.
-// - A run takes more from a party than it owes or holds, gives one more than it's owed, or carries
-//   the wrong balances. `run_plan.opening` has a claim against each.
-// - A run's sheet asks a depot for pallets that have since left its yard. `run_plan.outstanding`
-//   claims that it doesn't, from the stocks of the same snapshot.
-// - A pool has two open runs. `run_store.open` looks under the pool's lock, and an index refuses
-//   it.
-// - One truck is on a run's sheet and the plan's CSV. `plans.download_plan` refuses while a run is
-//   open, and `runs.download_sheet` once it's closed.
-// - A run's movement changes, or is recorded twice. `Run.revise` claims that it's only ever given a
-//   transfer's id, and just once, and the database checks that too.
-// - A movement is confirmed but not recorded, or the reverse. `run_store.confirm` does both in one
-//   transaction, under the pool's lock.
-// - A closed run reopens or changes. `Run.revise` claims that it doesn't, and the database won't
-//   reopen one.
-// - A retired party owes or is owed pallets, so that a plan has to name it or leave it unsettled.
-//   `Ledger.revise` claims that no change leaves one so, and the database checks that too.
-// - Retiring a party or bringing it back moves a balance or a stock. `amend` claims that it
-//   doesn't.
-// - A party is retired while an open run has a truck for it. `parties.set_retired` looks under
-//   the pool's lock, `amend` claims to refuse it then, and the database checks that too.
-// - A transfer or a count is recorded for a retired party. `Posting.post` and `Ledger.revise` claim
-//   that none is, and they take turns with retiring under the pool's lock.
-// - A token works after it's been replaced. An account has room for one, and the database won't
-//   store one for the admin, whose token is a setting.
-// - A write is saved after its token's replacement was answered. A claim below says that each
-//   calls `writers.hold_token`, which checks the token under a lock that a replacement waits for.
-// - A write is saved though its query was ignored. `WritesTakeNoQuery` refuses it, on any route.
-// - The list of accounts shows a token or a pool. It reads one table, into an `AccountView`, which
-//   has only an id, a name and a role.
-// - A manager sees or changes another's pool. A statement can only name a table through
-//   access.stet, which limits it to one manager's rows.
+// What enforces each rule that must always hold, by its number in NOTES.md:
+//
+//      1. A plan settles everyone          settlement.plan, plan_view.outcome
+//      2. No yard is overdrawn             those two, and run_plan.outstanding
+//      3. A plan and its CSV are current   Ledger.revise, plans.PlanOf, plan_view.dispatch_sheet
+//      4. Balances and stocks add up       Ledger.revise, ledger_store.amend, Posting.post
+//      5. Transfers are listed in order    ledger_store.record
+//      6. Refusals and runs move nothing   a rollback, run_store.open, runs.close_run
+//      7. A movement is recorded once      Run.revise, run_store.confirm
+//      8. A run leaves what it carries     run_plan.opening
+//      9. One open run, and one CSV        run_store.check_none_open, Run.revise, Status.check_open
+//     10. A retired party is left alone    Ledger.revise, ledger_store.amend, Posting.post
+//     11. Managers are kept apart          access.stet, accounts.AccountView
+//     12. A replaced token stops working   callers.sign_in, writers.hold_token, the claim below
+//
+// A pool's rules survive simultaneous requests because each change needs a `locks.LockedPool`. The
+// tables in database.stet also enforce parts of 4, 7, 9, 10 and 12.
 
 import cores
 import error

@@ -25,8 +25,9 @@ pub const tables_before_retiring: List<db.Step> = current_tables[..19]
 // These stop just before party_in_open_run_is_not_retired.
 pub const tables_before_open_run_rule: List<db.Step> = current_tables[..20]
 
-// The proofs stop at what's handed to the database, so in every scene these check the rows at each
-// commit. They read all of a party's transfers for each write, which is too slow for production.
+// The proofs stop at what's handed to the database, so under `with_server` these check the rows at
+// each commit. They read all of a party's transfers for each write, which is too slow for
+// production.
 const audits: List<db.Step> = [
   db_rules.always(
     "balance_adds_up",
